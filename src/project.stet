@@ -1,0 +1,100 @@
+// The project file: which previews there are, what each one reads, and the chain that builds them.
+import json { Json }
+
+// Three names and a revision, joined by dots, have to fit in one file name.
+pub type Name = Text where is_name(it), "must be 1 to 64 letters, digits, - or _"
+
+// The path of a file or a folder within the design.
+pub type DesignPath = Text where is_design_path(it), "must be a relative path with no . or .. in it"
+
+type Names = List<Name> where are_distinct(it), "must list at least one name, and none twice"
+pub type Steps = List<Step> where it.size > 0, "must list at least one step"
+
+type ShellLine = Text where not it.has(0), "can't hold a NUL"
+
+pub data Step { name: Name, run: ShellLine }
+
+pub data Project {
+  screens: Names,
+  languages: Names,
+  sizes: Names,
+  reads: List<Template>,
+  screen_reads: Map<Text, List<Template>> = Map(),
+  steps: Steps,
+  extension: Name,
+} where screen_reads.all((screen, _) => screens.has(screen)), "screen_reads names an unknown screen"
+
+pub Project is Json
+
+// A path in which {screen}, {language} and {size} stand for a preview's own.
+type Template = Text
+  where is_template(it),
+    "must be a relative path, whose only placeholders are \{screen}, \{language} and \{size}"
+
+// One screen, in one language, at one phone size.
+pub data Preview { screen: Name, language: Name, size: Name, inputs: List<Text> }
+
+const name_bytes = ascii_set_where(c => c is 'a'..='z' | 'A'..='Z' | '0'..='9' | '-' | '_')
+
+fn is_name(text: Str) -> Bool {
+  1 <= text.size <= 64 and text.bytes.all(byte => name_bytes.has(byte))
+}
+
+fn are_distinct(names: [Name]) -> Bool { names.size > 0 and Set.of(names).size == names.size }
+
+fn is_design_path(text: Str) -> Bool {
+  not text.has(0) and text.split('/').all(part => part != "" and part != "." and part != "..")
+}
+
+fn is_template(text: Str) -> Bool {
+  path = fill_in(text, "screen", "language", "size")
+  is_design_path(path) and not path.has('{') and not path.has('}')
+}
+
+fn fill_in(template: Str, screen: Str, language: Str, size: Str) -> Text {
+  template.replace(`{screen}`, screen).replace(`{language}`, language).replace(`{size}`, size)
+}
+
+pub fn parse(text: [u8]) -> Project { json.decode_strict<Project>(text) }
+
+// Lists the previews screen by screen. Other modules know a preview by its position in this list.
+pub fn Project.previews(self) -> List<Preview> {
+  var previews = List<Preview>()
+  for screen in @screens {
+    var templates = copy @reads
+    if @screen_reads.get(screen) is some(more) { templates.extend(more) }
+    for language in @languages {
+      for size in @sizes {
+        inputs = templates.map(template => fill_in(template, screen, language, size))
+        previews.push(Preview { screen, language, size, inputs })
+      }
+    }
+  }
+
+  previews
+}
+
+pub fn Preview.name(self) -> Text { "{@screen}.{@language}.{@size}" }
+
+// This one test decides both which files a chain is given and which edits affect its preview, so a
+// chain can't be given a file whose edits it would miss.
+pub fn Preview.reads(self, path: Str) -> Bool { @inputs.any(input => is_at_or_below(path, input)) }
+
+fn is_at_or_below(path: Str, input: Str) -> Bool {
+  path.starts_with(input) and (path.size == input.size or path[input.size] == '/')
+}
+
+// Returns the positions of the previews that read any of these files.
+pub fn affected(previews: [Preview], changed: [DesignPath]) -> List<Size> {
+  claim every at in result { at < previews.size }
+  claim every at in 0..previews.size {
+    result.has(at) == changed.any(path => previews[at].reads(path))
+  }
+
+  var found = List<Size>()
+  for at, preview in previews {
+    if changed.any(path => preview.reads(path)) { found.push(at) }
+  }
+
+  found
+}
