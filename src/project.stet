@@ -19,7 +19,7 @@ pub data Project {
   languages: Names,
   sizes: Names,
   reads: List<Template>,
-  screen_reads: Map<Text, List<Template>> = Map(),
+  screen_reads: Map<Name, List<Template>> = Map(),
   steps: Steps,
   extension: Name,
 } where screen_reads.all((screen, _) => screens.has(screen)), "screen_reads names an unknown screen"

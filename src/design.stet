@@ -1,0 +1,51 @@
+// The design at one revision: which files it has, and a digest of each one's contents.
+import codec
+import json { Json }
+import sha256
+import ./project { DesignPath, Preview }
+
+// Revisions count up from 1, and 0 stands for the time before the first.
+pub type Revision = Int where it >= 0
+
+// Equal contents have equal digests, so a digest also serves as the name of a stored file.
+pub type Digest = Text where it.size == 64 and it.bytes.all(byte => byte is '0'..='9' | 'a'..='f')
+
+pub data Design { revision: Revision = 0, files: Map<DesignPath, Digest> = Map() }
+
+pub Design is Json { is_saved = true }
+
+pub fn digest_of(contents: [u8]) -> Digest { codec.hex(sha256.sha256(contents)) }
+
+// Makes the next revision, in which a file with no digest is removed. Returns the files that differ
+// from the last revision's, which leaves out any that was saved again unchanged.
+pub fn Design.revise(edit self, changes: Map<DesignPath, Digest?>) -> List<DesignPath> {
+  claim @revision == old @revision + 1
+  claim every path, digest in changes { @files.get(path) == digest }
+  claim every path: DesignPath {
+    if not changes.has(path) { @files.get(path) == (old @files).get(path) }
+  }
+
+  claim every path: DesignPath {
+    result.has(path) == (@files.get(path) != (old @files).get(path))
+  }
+
+  var changed = List<DesignPath>()
+  for path, digest in changes {
+    if @files.get(path) == digest { continue }
+    changed.push(path)
+    if digest is some(written) { @files[path] = written } else { @files.swap_remove(path) }
+  }
+
+  @revision += 1
+  changed
+}
+
+// The files that a preview's chain is given.
+pub fn Design.files_for(self, preview: Preview) -> Map<DesignPath, Digest> {
+  var files = Map<DesignPath, Digest>()
+  for path, digest in @files {
+    if preview.reads(path) { files[path] = digest }
+  }
+
+  files
+}

@@ -1,0 +1,49 @@
+// The lines that arrive on the pipe. Each is a JSON object that edits files, selects a screen, or
+// does both.
+import json { Json }
+import ./project { DesignPath }
+
+// The files that change together in one revision. A file with no contents is removed.
+pub type Edit = Map<DesignPath, List<u8>?>
+
+pub data Message { select: Text?, change: Edit? }
+
+pub type Refusal = malformed(json.Error) | unknown_screen(Text) | repeated_path(Text)
+
+pub Refusal is Shown {
+  fn text(self) -> LogLine {
+    match self {
+      :malformed(cause) => "{cause}"
+      :unknown_screen(screen) => "the project has no screen named {screen}"
+      :repeated_path(path) => "{path} is changed twice in one edit"
+    }
+  }
+}
+
+data Line {
+  select: Text?,
+  write: Map<DesignPath, Text> = Map(),
+  write_base64: Map<DesignPath, List<u8>> = Map(),
+  remove: List<DesignPath> = [],
+}
+
+Line is Json
+
+// A line is accepted or refused as a whole, so that no revision holds just a part of an edit.
+pub fn parse(text: [u8], screens: [project.Name]) -> Message {
+  line = json.decode_strict<Line>(text) catch e { fail Refusal.malformed(e) }
+  if line.select is some(screen) and not screens.any(known => known == screen) {
+    fail Refusal.unknown_screen(screen)
+  }
+
+  var change: Edit = Map()
+  for path, contents in line.write { add(edit change, path, copy contents.bytes) }
+  for path, contents in line.write_base64 { add(edit change, path, contents) }
+  for path in line.remove { add(edit change, path, none) }
+  Message { select: line.select, change: if change.is_empty() { none } else { change } }
+}
+
+fn add(edit change: Edit, path: DesignPath, take contents: List<u8>?) {
+  if change.has(path) { fail Refusal.repeated_path(path) }
+  change[path] = contents
+}
