@@ -1,0 +1,151 @@
+// Decides which preview is built next.
+import ./design { Revision }
+import ./progress { Progress }
+
+pub data Limits { jobs: Size, max_stale: Duration }
+
+pub type Schedule {
+  pub readonly limits: Limits,
+  // How many previews each screen has. A screen's previews are next to each other in the list.
+  pub readonly per_screen: Count,
+  pub readonly previews: List<Progress>,
+  pub readonly latest: Revision = 0,
+  pub readonly selected: Size? = none,
+  // How many chains have finished ahead of an overdue preview that had waited longer, since a
+  // screen that isn't selected last had a turn.
+  pub readonly passed_over: Int = 0,
+}
+  // No more chains run than the limit allows, counting those that are being stopped.
+  claim @previews.count(preview => preview.is_running()) <= @limits.jobs
+  claim every preview in @previews { preview.newest() <= @latest }
+  // No preview ever goes back to an older revision.
+  claim every method {
+    @previews.size == (old @previews).size
+      and every at in 0..@previews.size { @previews[at].shown >= (old @previews)[at].shown }
+  }
+
+pub type Count = Int where it >= 1
+
+pub fn Schedule.new(screens: Size, per_screen: Count, limits: Limits) -> Schedule {
+  Schedule { limits, per_screen, previews: List.filled(screens * per_screen, Progress.new()) }
+}
+
+pub fn Schedule.select(edit self, screen: Size) { @selected = screen }
+
+pub fn Schedule.is_selected(self, at: Size) -> Bool { @selected == at / @per_screen }
+
+pub fn Schedule.is_settled(self) -> Bool {
+  claim result == every preview in @previews { preview.shown >= preview.wanted }
+
+  @previews.all(preview => preview.is_up_to_date())
+}
+
+// Notes a new revision, and the positions of the previews that it affects.
+pub fn Schedule.revise(edit self, revision: Revision, affected: [Size], now: MonotonicTime) {
+  require revision > @latest
+  claim @latest == revision
+  claim every at in 0..@previews.size {
+    if affected.has(at) {
+      @previews[at].wanted == revision and not @previews[at].is_up_to_date()
+    } else {
+      @previews[at] == (old @previews)[at]
+    }
+  }
+
+  @latest = revision
+  for at in affected {
+    if @previews[at].wanted < revision { @previews[at].outdate(revision, now) }
+  }
+}
+
+// Picks a preview to build from the latest revision, if there's room for another chain.
+pub fn Schedule.start_next(edit self, now: MonotonicTime) -> Size? {
+  // A free place is never left empty while a preview waits.
+  claim (result is not none)
+    == ((old @previews).count(preview => preview.is_running()) < @limits.jobs
+      and (old @previews).any(preview => preview.is_waiting()))
+  claim if result is some(at) {
+    (old @previews)[at].is_waiting() and @previews[at].run?.revision == @latest
+  }
+
+  // Another screen only goes ahead of the selected one if it's overdue and has been passed over.
+  claim if result is some(at) and not @is_selected(at) and (old self).has_waiting(:selected) {
+    (old @previews)[at].is_overdue(@limits.max_stale, now) and old @passed_over >= @per_screen
+  }
+
+  if @previews.count(preview => preview.is_running()) >= @limits.jobs { return none }
+  at = try @choose(now)
+  if not @is_selected(at) { @passed_over = 0 }
+  @previews[at].start(@latest)
+  at
+}
+
+type Among = selected | all
+
+fn Schedule.is_among(self, at: Size, among: Among) -> Bool { among is :all or @is_selected(at) }
+
+spec fn Schedule.has_waiting(self, among: Among) -> Bool {
+  any at in 0..@previews.size { @previews[at].is_waiting() and @is_among(at, among) }
+}
+
+fn Schedule.choose(self, now: MonotonicTime) -> Size? {
+  selected = @stalest_waiting(:selected) else return @stalest_waiting(:all)
+  if @passed_over >= @per_screen and @overtaken_by(selected, now) is some(at) { return at }
+  selected
+}
+
+// Finds an overdue preview that has waited longer than this one.
+fn Schedule.overtaken_by(self, ahead: Size, now: MonotonicTime) -> Size? {
+  at = try @stalest_waiting(:all)
+  has_waited_longer = (try @previews[at].stale_since) < (try @previews[ahead].stale_since)
+  if has_waited_longer and @previews[at].is_overdue(@limits.max_stale, now) { at } else { none }
+}
+
+fn Schedule.stalest_waiting(self, among: Among) -> Size? {
+  claim (result is not none) == @has_waiting(among)
+  claim if result is some(at) {
+    at < @previews.size and @previews[at].is_waiting() and @is_among(at, among)
+  }
+
+  var stalest: Size? = none, earliest = MonotonicTime.distant_future()
+  for at, preview in @previews {
+    if preview.is_running() or not @is_among(at, among) { continue }
+    since = preview.stale_since else continue
+    if stalest is none or since < earliest {
+      stalest = at
+      earliest = since
+    }
+  }
+
+  stalest
+}
+
+// Returns true if the caller has to stop this preview's chain now.
+pub fn Schedule.cancel_if_wasteful(
+  edit self,
+  at: Size,
+  is_nearly_done: Bool,
+  now: MonotonicTime,
+) -> Bool {
+  claim if result {
+    not is_nearly_done and not @previews[at].is_overdue(@limits.max_stale, now)
+  }
+
+  @previews[at].cancel_if_wasteful(is_nearly_done, @limits.max_stale, now)
+}
+
+// Frees the place of a chain that has ended. Returns the revision to show its result or its error
+// as, or none if it was canceled.
+pub fn Schedule.finish(edit self, at: Size, now: MonotonicTime) -> Revision? {
+  claim if result is some(revision) {
+    revision == (old @previews)[at].run?.revision and revision > (old @previews)[at].shown
+  }
+
+  // This doesn't ask which screen is selected, since the selection may have moved on by now.
+  has_overtaken = @overtaken_by(at, now) is not none
+  revision = try @previews[at].finish()
+
+  // Canceled chains don't count, or fast typing would hand the other screens most of the time.
+  if has_overtaken { @passed_over += 1 }
+  revision
+}
