@@ -1,0 +1,112 @@
+// Keeps the latest revision on disk, so that a restart carries on from it and not from an older
+// one.
+//
+//   design.json    the revision's number, and each file's digest
+//   files/DIGEST   a file's contents
+import io
+import json
+import ./design { Design, Digest, Revision }
+import ./messages { Edit }
+import ./project { DesignPath, Preview }
+
+pub type Store {
+  folder: io.Folder,
+  pub readonly design: Design,
+  // The revision in design.json, and the contents that it refers to.
+  saved: Revision,
+  stored: Set<Digest>,
+  unsaved: Map<Digest, List<u8>> = Map(),
+}
+
+pub data Damaged { file: Text, cause: json.Error }
+
+pub Damaged is Shown {
+  fn text(self) -> LogLine { "{@file} is damaged: {@cause}" }
+}
+
+// New revisions are numbered above `shown`, even if someone has removed design.json.
+pub fn Store.open(take folder: io.Folder, shown: Revision) -> Store {
+  folder.make_folders("files")
+  var design = load(folder)
+  saved = design.revision
+  stored = Set.of(design.files.values())
+  design.revision = max(saved, shown)
+  Store { folder, design, saved, stored }
+}
+
+fn load(folder: io.Folder) -> Design {
+  text = folder.read("design.json") catch io.Error { reason: :missing, .. } { return Design {} }
+  json.decode<Design>(text) catch cause {
+    fail Damaged { file: folder.name_of("design.json"), cause }
+  }
+}
+
+// Makes the next revision in memory, and returns the files that it changed.
+pub fn Store.revise(edit self, take change: Edit) -> List<DesignPath> {
+  var digests = Map<DesignPath, Digest?>()
+  for path, contents in take change {
+    digests[path] = if take contents is some(bytes) { @keep(bytes) } else { none }
+  }
+
+  @design.revise(digests)
+}
+
+fn Store.keep(edit self, take contents: List<u8>) -> Digest {
+  digest = design.digest_of(contents)
+  if not @stored.has(digest) { @unsaved[digest] = contents }
+  digest
+}
+
+// Saves the latest revision. Those since the last save are skipped, so a burst of edits costs one
+// save. Whenever the power fails, design.json refers only to contents that are whole.
+pub fn Store.save(edit self) {
+  if @saved == @design.revision { return }
+  needed = Set.of(@design.files.values())
+  var written = List<Text>()
+  for digest, contents in @unsaved {
+    if not needed.has(digest) { continue }
+    @folder.save("files/{digest}", contents, durable: false)
+    written.push("files/{digest}")
+  }
+
+  @folder.sync_all(written + ["files"])
+  @folder.save("design.json", json.encode(@design))
+  @saved = @design.revision
+  @stored = needed
+  @unsaved.clear()
+
+  for name in @folder.list_names("files") {
+    if Digest.of(name) is some(digest) and @stored.has(digest) { continue }
+    @folder.remove("files/{name}", durable: false)
+  }
+}
+
+// Copies the files that a preview reads to `to`, a path below the store's folder. They're all of
+// the latest revision, and they aren't links, so nothing that a chain does to them reaches another.
+pub fn Store.copy_files(self, preview: Preview, to: Str) {
+  require @saved == @design.revision
+
+  @folder.make_folders(to, durable: false)
+  for path, digest in @design.files_for(preview) {
+    if path.cut_last('/') is (parent, some(_)) {
+      @folder.make_folders("{to}/{parent}", durable: false)
+    }
+
+    @folder.copy_file("files/{digest}", "{to}/{path}", durable: false)
+  }
+}
+
+// Returns the edit that replaces the whole design with the files in `source`, apart from hidden
+// ones such as .git.
+pub fn Store.replacement(self, source: io.Folder) -> Edit {
+  var change: Edit = Map()
+  for path, _ in @design.files { change[path] = none }
+  for entry in source.walk("", below => not is_hidden(below)) {
+    if is_hidden(entry.name) or entry.stat.kind is :folder { continue }
+    change[DesignPath(entry.name)] = source.read(entry.name)
+  }
+
+  change
+}
+
+fn is_hidden(path: Str) -> Bool { path.split('/').any(name => name.starts_with(".")) }
