@@ -1,0 +1,132 @@
+// The preview folder. A result is put together under revisions/ and never changes there, and one
+// rename then points the preview's link at it. So a result and its revision appear together.
+//
+//   apply.de.small -> revisions/apply.de.small.12
+//   revisions/apply.de.small.12/revision
+//   revisions/apply.de.small.12/preview.svg, or error.txt
+import file_details
+import io
+import system
+import ./design { Revision }
+
+pub type Outcome = built(file: Text) | failed(message: Text)
+pub data Exhibit { revision: Revision, outcome: Outcome }
+
+pub type Gallery {
+  folder: io.Folder,
+  exhibits: Map<Text, Exhibit> = Map(),
+  // The results that were replaced, oldest first, and when.
+  replaced: Deque<(Text, MonotonicTime)> = Deque(),
+}
+
+// A replaced result stays this long, for a viewer that has just followed the link to it.
+pub const linger = 5s
+
+const new_link = ".link"
+
+pub fn result_path(name: Str, revision: Revision) -> Text { "revisions/{name}.{revision}" }
+
+// Takes over what an earlier run showed of these previews, and removes any other results.
+pub fn Gallery.open(take folder: io.Folder, names: Set<Text>) -> Gallery {
+  folder.make_folders("revisions")
+  var gallery = Gallery { folder }
+  for entry in gallery.folder.list() {
+    if entry.stat.kind is not :link { continue }
+    revision = gallery.linked_revision(entry.name) else continue
+    if names.has(entry.name) and gallery.read_outcome(entry.name, revision) is some(outcome) {
+      gallery.exhibits[entry.name] = Exhibit { revision, outcome }
+    } else {
+      gallery.folder.remove(entry.name, durable: false)
+    }
+  }
+
+  // If the last run was killed before it synced a link, a power cut could bring back the old one.
+  gallery.folder.sync()
+  gallery.remove_unlinked()
+  gallery
+}
+
+// Returns none for a link that isn't a preview's.
+fn Gallery.linked_revision(self, name: Str) -> Revision? {
+  target = system.decode_file_name(file_details.link_target_in(@folder, name))
+  Revision.of(try (try target.strip_prefix("revisions/{name}.")).parse_digits(10))
+}
+
+// Returns none if someone has removed the result.
+fn Gallery.read_outcome(self, name: Str, revision: Revision) -> Outcome? {
+  path = result_path(name, revision)
+  files = @folder.list_names(path) catch io.Error { reason: :missing, .. } { return none }
+  if files.has("error.txt") {
+    return :failed(@folder.read("{path}/error.txt").utf8_lossy())
+  }
+
+  :built(try files.first_where(file => file.starts_with("preview.")))
+}
+
+pub fn Gallery.exhibit(self, name: Str) -> read Exhibit? { @exhibits.get(name) }
+
+pub fn Gallery.revision_of(self, name: Str) -> Revision { @exhibit(name)?.revision else 0 }
+
+pub fn Gallery.newest(self) -> Revision {
+  @exhibits.map((_, exhibit) => exhibit.revision).max() else 0
+}
+
+// Moves a chain's last output into the gallery.
+pub fn Gallery.show_result(
+  edit self,
+  name: Str,
+  revision: Revision,
+  from: io.Folder,
+  output: Str,
+  extension: Str,
+) {
+  file = "preview.{extension}"
+  from.rename(output, "{@prepare(name, revision)}/{file}", durable: false, into: @folder)
+  @publish(name, Exhibit { revision, outcome: :built(file) })
+}
+
+pub fn Gallery.show_error(edit self, name: Str, revision: Revision, message: Str) {
+  @folder.save("{@prepare(name, revision)}/error.txt", message, durable: false)
+  @publish(name, Exhibit { revision, outcome: :failed(message) })
+}
+
+fn Gallery.prepare(self, name: Str, revision: Revision) -> Text {
+  require revision > @revision_of(name), "a preview is never replaced by an older revision"
+
+  path = result_path(name, revision)
+  @folder.make_folders(path, durable: false)
+  @folder.save("{path}/revision", "{revision}\n", durable: false)
+  path
+}
+
+fn Gallery.publish(edit self, name: Str, take exhibit: Exhibit) {
+  path = result_path(name, exhibit.revision)
+  @folder.sync_tree(path)
+  @folder.sync("revisions")
+  @folder.remove(new_link, durable: false)
+  file_details.make_symlink_below(@folder, new_link, path)
+  @folder.rename(new_link, name)
+
+  if @exhibit(name) is some(previous) {
+    @replaced.push_back((result_path(name, previous.revision), Clock.monotonic()))
+  }
+
+  @exhibits[name] = exhibit
+}
+
+pub fn Gallery.has_lingering(self) -> Bool { not @replaced.is_empty() }
+
+pub fn Gallery.remove_replaced_before(edit self, time: MonotonicTime) {
+  while @replaced.first() is some((path, replaced_at)) and replaced_at < time {
+    @folder.remove_tree(path, durable: false)
+    _ = @replaced.pop_front()
+  }
+}
+
+pub fn Gallery.remove_unlinked(self) {
+  linked = Set.of(@exhibits.map((name, exhibit) => result_path(name, exhibit.revision)))
+  for name in @folder.list_names("revisions") {
+    path = "revisions/{name}"
+    if not linked.has(path) { @folder.remove_tree(path, durable: false) }
+  }
+}
