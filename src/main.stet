@@ -1,19 +1,112 @@
-// keepup PROJECT
+// keepup PROJECT PREVIEWS [--import FOLDER]
+//
+// Reads edits from standard input, and keeps the previews in the folder PREVIEWS up with them.
 import cli
+import error
 import io
+import json
+import sockets
+import ./chains { Chains }
+import ./gallery { Gallery }
+import ./messages { Edit }
+import ./runner { Runner }
+import ./store { Store }
+import ./pace
 import ./project
+import ./schedule
 
-// Lists a project's previews.
-data Arguments { project: cli.File }
+// Keeps a folder of previews up with the edits that arrive on standard input.
+data Arguments {
+  project: cli.File,               // the JSON file that lists the screens and the commands
+  previews: cli.File,              // the folder to show the previews in
+  source: cli.File?,               // replace the saved design with this folder's files
+  jobs: Jobs = 4,                  // how many chains to run at once
+  nearly_done: pace.Percent = 75,  // let an outdated chain finish if it's this far along
+  max_stale: StaleLimit = 5s,      // or if its preview has been stale for this long
+  timeout: Timeout = 1m,           // the time limit for each step
+}
 
-Arguments is cli.Cli { project as "PROJECT" }
+Arguments is cli.Cli {
+  project as "PROJECT"
+  previews as "PREVIEWS"
+  source as "--import FOLDER"
+  nearly_done as "--nearly-done PERCENT"
+  max_stale as "--max-stale DURATION"
+  timeout as "--timeout DURATION"
+}
+
+type Jobs = Size where it >= 1, "must be at least 1"
+type StaleLimit = Duration where it >= 0s, "can't be negative"
+type Timeout = Duration where it > 0s, "must be more than 0s"
+
+// Where the store and the workspaces are, inside the preview folder.
+const state_folder = ".keepup"
+
+fn read_project(file: Path) -> project.Project {
+  project.parse(io.read(file)) catch json.Error(e) { fail error.other("{file.display()}: {e}") }
+}
+
+fn folder_of(file: Path) -> Text {
+  path = io.real_path(file)
+  (folder, _) = path.cut_last('/')
+  if folder.is_empty() { "/" } else { folder }
+}
+
+// This program replaces and removes files in the preview folder, so it has to be its own.
+fn claim_folder(folder: io.Folder) -> io.Lock {
+  // The system releases the lock however this process ends, so it's never left stale.
+  lock = folder.lock(0s) catch io.Error { reason: :busy, .. } {
+    fail error.other("another keepup is using {folder.name}")
+  }
+
+  names = folder.list_names()
+  if not names.is_empty() and not names.has(state_folder) {
+    fail error.other("the folder {folder.name} isn't empty, and isn't a preview folder")
+  }
+
+  folder.make_folders(state_folder)
+  lock
+}
+
+fn read_import(arguments: Arguments, saved: Store) -> Edit {
+  source = arguments.source?.path() else return Map()
+  saved.replacement(io.Folder.open_to_read(source))
+}
+
+fn run(arguments: Arguments) -> u8 {
+  plan = read_project(arguments.project.path())
+  top = arguments.previews.path()
+  if arguments.source is some(source) and io.is_within(top, source.path()) {
+    fail error.other("the preview folder can't be inside the folder to import")
+  }
+
+  folder = io.Folder.open_or_create(top)
+  _lock = claim_folder(folder)
+
+  names = Set.of(plan.previews().map(preview => preview.name()))
+  shown = Gallery.open(io.Folder.open_to_edit(top), names)
+  saved = Store.open(folder.subfolder(state_folder), shown.newest())
+  first_change = read_import(arguments, saved)
+
+  project_folder = folder_of(arguments.project.path())
+  chain_options = chains.Options { steps: plan.steps, project_folder, timeout: arguments.timeout }
+  commands = Chains.open("{top}/{state_folder}", chain_options)
+
+  limits = schedule.Limits { jobs: arguments.jobs, max_stale: arguments.max_stale }
+  options = runner.Options { limits, nearly_done: arguments.nearly_done }
+  var work = Runner.new(plan, saved, shown, commands, options)
+  work.run(first_change)
+  if work.is_all_well() { 0 } else { 1 }
+}
 
 fn main() -> u8 {
   arguments = cli.read<Arguments>("keepup") catch e { return cli.report(e) }
-  plan = project.parse(io.read(arguments.project.path())) catch e {
-    return io.report(2, "keepup: {e}")
-  }
 
-  for preview in plan.previews() { Console.print(preview.name()) }
-  0
+  // A signal cancels the work, which then needs long enough to stop its commands and to save.
+  (exit_code, received) = sockets.until_signal([:int, :term, :hup], chains.grace + 5s, () => {
+    run(arguments) catch e { io.report(2, "keepup: {e}") }
+  })
+
+  if received is some(signal) { Signals.exit_with_signal(signal) }
+  exit_code
 }

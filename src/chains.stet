@@ -1,0 +1,166 @@
+// Runs the chains of commands. Each has a workspace of its own in the store's folder.
+//
+//   work/NAME.REVISION/design/    a copy of the files that it reads, and its working folder
+//   work/NAME.REVISION/N.output   what step N printed, which is the next step's input
+//   work/NAME.REVISION/N.errors
+import children
+import exec
+import io
+import ./design { Revision }
+import ./pace { Timings }
+import ./project { Preview }
+import ./store { Store }
+
+pub data Options {
+  steps: project.Steps,
+  // Where the project file is, so that steps can find the tools that are kept beside it.
+  project_folder: Text,
+  timeout: Duration,
+}
+
+pub data Chain {
+  preview: Preview,
+  revision: Revision,
+  step_began: MonotonicTime,
+  // This has an entry for each step that has finished, so its size is the running step's position.
+  timings: Timings = [],
+}
+
+// `output` is a path below the store's folder.
+pub type Ending = succeeded(output: Text) | failed(message: Text)
+pub data Ended { at: Size, chain: Chain, ending: Ending }
+
+// A chain is known by its preview's position.
+pub type Chains {
+  options: Options,
+  path: Path,
+  pub readonly folder: io.Folder,
+  pub readonly running: Map<Size, Chain> = Map(),
+  commands: children.Children<Size>,
+}
+
+// How long a command has to clean up, between SIGTERM and SIGKILL.
+pub const grace = 500ms
+
+// An error shows this much from the end of what the step wrote to standard error.
+const max_error_bytes = 16 << 10
+
+// `path` has to be the store's folder.
+pub fn Chains.open(path: Path, options: Options) -> Chains {
+  // Steps get their input from files, so they need no room to queue it.
+  commands = children.Children<Size>.new(0)
+  chains = Chains { options, path, folder: io.Folder.open_to_edit(path), commands }
+  chains.remove_or_warn("work")
+  chains
+}
+
+fn Chain.workspace(self) -> Text { "{@preview.name()}.{@revision}" }
+
+// Starts a chain on the store's latest revision. If its files can't be copied, it ends at once.
+pub fn Chains.start(edit self, at: Size, preview: Preview, source: Store) -> Ended? {
+  var chain = Chain { preview, revision: source.design.revision, step_began: Clock.monotonic() }
+  source.copy_files(preview, "work/{chain.workspace()}/design") catch e {
+    return Ended { at, chain, ending: :failed("its files couldn't be copied: {e}\n") }
+  }
+
+  @start_step(at, chain)
+  none
+}
+
+fn Chains.start_step(edit self, at: Size, take chain: Chain) {
+  step = chain.timings.size
+  workspace: Path = "{@path}/work/{chain.workspace()}"
+  design_folder: Path = "{workspace}/design"
+  options = exec.Start {
+    input: if step == 0 { :discard } else { :file("{workspace}/{step - 1}.output", :read) },
+    output: :file("{workspace}/{step}.output", :truncate),
+    error: :file("{workspace}/{step}.errors", :truncate),
+    folder: design_folder.any_links(),
+    // A step only counts as ended once all that it started has gone, even a daemon. So nothing can
+    // write to its output after that's been passed on.
+    group: :tree(0s),
+    env: [
+      exec.Variable { name: "PREVIEW_SCREEN", value: chain.preview.screen },
+      exec.Variable { name: "PREVIEW_LANGUAGE", value: chain.preview.language },
+      exec.Variable { name: "PREVIEW_SIZE", value: chain.preview.size },
+      exec.Variable { name: "PREVIEW_REVISION", value: "{chain.revision}" },
+      exec.Variable { name: "PREVIEW_PROJECT", value: @options.project_folder },
+    ],
+  }
+
+  started = exec.start(exec.any_program("sh", ["-c", @options.steps[step].run]), options)
+  if not @commands.add(at, started, @options.timeout, exec.StopOptions { grace }) {
+    panic("a preview has only one command running")
+  }
+
+  chain.step_began = Clock.monotonic()
+  @running[at] = chain
+}
+
+// Waits until a step ends. Canceling this loses nothing.
+pub fn Chains.wait(edit self) { @commands.wait() }
+
+// Moves each chain whose step has ended on to its next step, and returns one that has no more.
+pub fn Chains.advance(edit self) -> Ended? {
+  while @commands.next() is some(event) {
+    :exited(at, result) = event else panic("a step has no pipes")
+    var chain = @running.swap_remove(at) else panic("each command belongs to a chain")
+    if result.status is not :exited(0) {
+      return Ended { at, ending: :failed(@explain(chain, result.status)), chain }
+    }
+
+    output = "work/{chain.workspace()}/{chain.timings.size}.output"
+    chain.timings.push(Clock.monotonic() - chain.step_began)
+    if chain.timings.size == @options.steps.size {
+      return Ended { at, chain, ending: :succeeded(output) }
+    }
+
+    @start_step(at, chain)
+  }
+
+  none
+}
+
+fn Chains.explain(self, chain: Chain, status: exec.ExitStatus) -> Text {
+  reason: Text = match status {
+    :exited(code) => "failed with exit code {code}"
+    :killed(signal) => "was killed by signal {signal}"
+    :timed_out => "took longer than {@options.timeout}"
+    :needs_terminal => "tried to use the terminal"
+    :canceled | :too_large => "was stopped"
+    :not_runnable => "couldn't start, since sh can't be run"
+    :failed(cause) => "couldn't start: {cause}"
+  }
+
+  step = chain.timings.size
+  errors = @read_end("work/{chain.workspace()}/{step}.errors") catch e {
+    if e.reason is :missing { "" } else { "Its messages couldn't be read: {e}\n" }
+  }
+
+  "{@options.steps[step].name} {reason}\n{errors}"
+}
+
+fn Chains.read_end(self, path: Str) -> Text {
+  file = @folder.open(path)
+  var end = List<u8>()
+  file.read_with(at: max(file.size() - max_error_bytes, 0), f: chunk => end.extend(chunk))
+  end.utf8_lossy()
+}
+
+// Begins to stop a chain. `advance` reports it as failed once its processes have gone.
+pub fn Chains.stop(edit self, at: Size) { @commands.stop(at) }
+
+pub fn Chains.remove_workspace(self, chain: Chain) { @remove_or_warn("work/{chain.workspace()}") }
+
+// Stops every chain, and waits until their processes have gone.
+pub fn Chains.close(edit self) {
+  @commands.stop_all()
+  @running.clear()
+  @remove_or_warn("work")
+}
+
+// A step may leave a folder that can't be removed. That harms no preview, because a workspace's
+// name is never used again.
+fn Chains.remove_or_warn(self, path: Str) {
+  @folder.remove_tree(path, durable: false) catch e { Log.line("keepup: couldn't clean up: {e}") }
+}

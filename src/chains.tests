@@ -1,0 +1,79 @@
+import exec { FakeExec, FakeStreams, Script, Scripts }
+import sim
+import system { Disks, FakeDisk }
+import ./messages { Edit }
+import ./project { Step }
+
+fn shell() -> FakeExec {
+  var fake = FakeExec.new()
+  fake.register("sh", Script { steps: [:sleep(1s)] })
+  fake.register("sh", Script { code: 3 }, ["broken"])
+  fake.register("sh", Script { steps: [:sleep(24h)], ignores_signals: true }, ["stuck"])
+  fake
+}
+
+with Fs, Disk, Disks, FileInfo, FileControl = FakeDisk.new(),
+  Exec, Scripts = shell(),
+  Net = FakeStreams.new()
+
+const preview = Preview { screen: "apply", language: "de", size: "small", inputs: ["a"] }
+
+// Each step's name is also its command.
+fn chains_of(names: [project.Name]) -> Chains {
+  io.make_folders("state")
+  steps = names.map(name => Step { name, run: name })
+  Chains.open("state", Options { steps, project_folder: "/project", timeout: 1m })
+}
+
+fn store_with(paths: [project.DesignPath]) -> Store {
+  var source = Store.open(io.Folder.open_to_edit("state"), 6), change: Edit = Map()
+  for path in paths { change[path] = some([]) }
+  _ = source.revise(change)
+  source.save()
+  source
+}
+
+fn Chains.run_to_end(edit self) -> Ended {
+  loop {
+    @wait()
+    if @advance() is some(ended) { return ended }
+  }
+}
+
+test "the steps run in turn, and are timed" {
+  sim.set_max_delay(0ms)
+  var chains = chains_of(["wording", "drawing"])
+  expect chains.start(4, preview, store_with(["a"])) is none
+  ended = chains.run_to_end()
+  expect Exec.calls == [["sh", "-c", "wording"], ["sh", "-c", "drawing"]]
+  expect ended.at == 4 and ended.chain.timings == [1s, 1s]
+  expect ended.ending == :succeeded("work/apply.de.small.7/1.output")
+  chains.remove_workspace(ended.chain)
+  expect io.list_names("state/work").is_empty()
+}
+
+test "a step that fails or hangs ends its chain" {
+  (step, message) =
+    each(("broken", "broken failed with exit code 3\n"), ("stuck", "stuck took longer than 60s\n"))
+  var chains = chains_of(["wording", project.Name(step), "drawing"])
+  expect chains.start(0, preview, store_with([])) is none
+  expect chains.run_to_end().ending == :failed(message) and Exec.calls.size == 2
+}
+
+test "a stopped chain is killed if it ignores SIGTERM, and runs no more steps" {
+  sim.set_max_delay(0ms)
+  var chains = chains_of(["stuck", "drawing"])
+  expect chains.start(0, preview, store_with([])) is none
+  began = Clock.monotonic()
+  chains.stop(0)
+  expect chains.run_to_end().ending == :failed("stuck was stopped\n") and Exec.calls.size == 1
+
+  // A wait is rounded up to a millisecond.
+  expect grace <= Clock.monotonic() - began <= grace + 1ms
+}
+
+test "a design in which a file is also a folder fails the chain" {
+  var chains = chains_of(["wording"])
+  expect chains.start(0, preview, store_with(["a", "a/b"]))?.ending is some(:failed(_))
+  expect Exec.calls.is_empty()
+}

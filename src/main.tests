@@ -1,0 +1,181 @@
+// These tests run the real main on a simulated machine, with a stand-in for the shell. The scripts
+// in test/ use real processes.
+import server/scenarios {
+  CommandResult, HostProcess, becomes_true, main_host, run_command, start_command, write_file,
+}
+import system
+import tasks
+
+const project_file = `
+  {
+    "screens": ["apply", "offer"], "languages": ["en", "de"], "sizes": ["small"],
+    "reads": ["screens/{screen}", "words/{language}", "theme"],
+    "steps": [
+      {"name": "wording", "run": "wording"},
+      {"name": "layout", "run": "layout"},
+      {"name": "drawing", "run": "drawing"}
+    ],
+    "extension": "txt"
+  }
+  `
+
+// A chain takes four seconds. Each step reads its file late, and adds it to what it was given.
+fn shell() -> u8 {
+  step = Env.args()[1]
+  screen = Env.get("PREVIEW_SCREEN") else panic("it's set")
+  language = Env.get("PREVIEW_LANGUAGE") else panic("it's set")
+  _ = tasks.sleep(if step == "drawing" { 2s } else { 1s })
+  file: Path = match step[..] {
+    "wording" => "words/{language}"
+    "layout" => "screens/{screen}"
+    else => "theme"
+  }
+
+  text = io.read_text(file) catch _ { return io.report(3, "a file is missing") }
+  given = io.read_stdin() catch _ { return 4 }
+  io.write_stdout(concat([given, "[{text}]"])) catch _ { return 4 }
+  0
+}
+
+fn with_design(scene: fn()) {
+  files: [(Str, [u8])] = [
+    ("project.json", project_file),
+    ("design/screens/apply", "Apply"),
+    ("design/screens/offer", "Offer"),
+    ("design/words/en", "en"),
+    ("design/words/de", "de"),
+    ("design/theme", "blue"),
+  ]
+  scenarios.run(main, autostart: false, files: files, other_programs: _ => shell(), scene)
+}
+
+const command = "project.json out --import design"
+
+fn writing(path: Str, text: Str) -> Text { `{"write":{"` + path + `":"` + text + `"}}` + "\n" }
+
+// Reads a file through a preview's link, as a viewer would.
+fn read_shown(path: Str) -> Text? {
+  main_host().run_function(() => {
+    io.read_text(system.any_path("out/{path}")) catch e {
+      if e.reason is :missing { none } else { panic("{e}") }
+    }
+  })
+}
+
+fn picture(name: Str) -> Text? { read_shown("{name}.small/preview.txt") }
+fn revision_of(name: Str) -> Int? { (try read_shown("{name}.small/revision")).trim().to_int() }
+
+// Lists the rest of each printed line that begins with this word.
+fn reported(output: Str, word: Str) -> List<Text> {
+  output.lines().filter_map(line => copy line.strip_prefix("{word} "))
+}
+
+fn settle_at(process: HostProcess, revision: Int) {
+  expect becomes_true(5m, () => process.stdout().ends_with("settled at revision {revision}\n"))
+}
+
+// Starts the program, and waits until it has built everything once.
+fn start_settled(options: Str = "") -> HostProcess {
+  process = start_command("{command} {options}")
+  settle_at(process, 1)
+  process
+}
+
+fn pause(time: Duration) { _ = tasks.sleep(time) }
+
+test "with no edits, it builds every preview and exits" with scenarios {
+  with_design(() => {
+    expect run_command(command).exit_code == 0
+    expect picture("apply.en") == "[en][Apply][blue]" and revision_of("apply.en") == 1
+    expect picture("offer.de") == "[de][Offer][blue]" and revision_of("offer.de") == 1
+  })
+}
+
+test "an edit rebuilds only the previews that read its file" with scenarios {
+  with_design(() => {
+    process = start_settled()
+    process.type_text(writing("words/de", "DE") + writing("theme", "blue") + writing("notes", "x"))
+    settle_at(process, 4)
+    expect reported(process.stdout(), "revision")[1..]
+      == ["2 affects 2 previews", "3 affects 0 previews", "4 affects 0 previews"]
+    expect reported(process.stdout(), "started")[4..] == ["apply.de.small 4", "offer.de.small 4"]
+    expect picture("offer.de") == "[DE][Offer][blue]" and revision_of("offer.en") == 1
+  })
+}
+
+test "the selected screen is served first" with scenarios {
+  with_design(() => {
+    result = run_command("{command} --jobs 1", input: `{"select":"offer"}` + "\n")
+    expect reported(result.stdout, "built")
+      == ["offer.en.small 1", "offer.de.small 1", "apply.en.small 1", "apply.de.small 1"]
+  })
+}
+
+test "an outdated chain is canceled, unless it's nearly done" with scenarios {
+  (delay, canceled, built) = each((2500ms, 2, 2), (3500ms, 0, 4))
+  with_design(() => {
+    process = start_settled()
+    process.type_text(writing("words/de", "first"))
+    pause(delay)
+    process.type_text(writing("words/de", "second"))
+    settle_at(process, 3)
+    expect reported(process.stdout(), "canceled").size == canceled
+    expect reported(process.stdout(), "built")[4..].size == built
+    expect picture("apply.de") == "[second][Apply][blue]"
+  })
+}
+
+test "a failed step shows its error until an edit mends it" with scenarios {
+  with_design(() => {
+    expect run_command(command, input: `{"remove":["screens/offer"]}`).exit_code == 1
+    expect read_shown("offer.de.small/error.txt")
+      == "layout failed with exit code 3\na file is missing\n"
+    expect picture("offer.de") is none and revision_of("offer.de") == 2
+
+    expect run_command("project.json out", input: writing("screens/offer", "New")).exit_code == 0
+    expect read_shown("offer.de.small/error.txt") is none
+    expect picture("offer.de") == "[de][New][blue]" and revision_of("offer.de") == 4
+  })
+}
+
+test "a bad line is refused whole, and the lines after it still count" with scenarios {
+  with_design(() => {
+    bad = `{"write":{"words/de":"bad"},"select":"nowhere"}`
+    result = run_command(command, input: "{bad}\n\n{writing("theme", "red")}")
+    expect result.exit_code == 1
+    expect result.stderr == "keepup: line 1 is refused: the project has no screen named nowhere\n"
+    expect picture("apply.de") == "[de][Apply][red]"
+  })
+}
+
+test "a restart carries on from the last edit, and an import replaces it" with scenarios {
+  with_design(() => {
+    process = start_settled()
+    process.type_text(writing("theme", "red"))
+    pause(1s)
+    process.signal(:term)
+    expect process.wait_for_exit(1s) == 143 and picture("apply.en") == "[en][Apply][blue]"
+
+    expect run_command("project.json out").exit_code == 0
+    expect picture("apply.en") == "[en][Apply][red]" and revision_of("apply.en") == 3
+    expect run_command(command).exit_code == 0
+    expect picture("apply.en") == "[en][Apply][blue]" and revision_of("apply.en") == 4
+  })
+}
+
+fn refusal(message: Str) -> CommandResult {
+  CommandResult { exit_code: 2, stderr: "keepup: {message}\n" }
+}
+
+test "it only writes in a folder that's its own" with scenarios {
+  with_design(() => {
+    write_file("site/index.html", "mine")
+    expect run_command("project.json site")
+      == refusal("the folder site isn't empty, and isn't a preview folder")
+    expect run_command("project.json design/out --import design")
+      == refusal("the preview folder can't be inside the folder to import")
+
+    _ = start_settled()
+    expect run_command(command) == refusal("another keepup is using out")
+  })
+}

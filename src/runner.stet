@@ -1,0 +1,207 @@
+// The event loop. It owns all the state, so no edit can arrive while a chain's files are copied.
+import error
+import io
+import streams
+import system
+import tasks
+import ./chains { Chains, Ended }
+import ./gallery { Gallery }
+import ./messages { Edit }
+import ./pace { Pace }
+import ./project { Preview, Project }
+import ./schedule { Schedule }
+import ./store { Store }
+import ./design
+
+pub data Options { limits: schedule.Limits, nearly_done: pace.Percent }
+
+// How often the loop looks at the time while there's work to do. It sleeps when there's none.
+const tick = 100ms
+
+pub type Runner {
+  plan: Project,
+  previews: List<Preview>,
+  store: Store,
+  gallery: Gallery,
+  chains: Chains,
+  schedule: Schedule,
+  pace: Pace,
+  lines: streams.LineReader,
+  is_input_open: Bool = true,
+  has_refused_a_line: Bool = false,
+  // The lines to print at the end of this round, by when all that they report has been saved.
+  news: Text = "",
+}
+
+pub fn Runner.new(
+  take plan: Project,
+  take design_store: Store,
+  take previews_folder: Gallery,
+  take commands: Chains,
+  options: Options,
+) -> Runner {
+  per_screen = plan.languages.size * plan.sizes.size
+  Runner {
+    previews: plan.previews(),
+    schedule: Schedule.new(plan.screens.size, per_screen, options.limits),
+    plan,
+    store: design_store,
+    gallery: previews_folder,
+    chains: commands,
+    pace: Pace.new(options.nearly_done),
+    lines: streams.LineReader.new(system.no_limit),
+  }
+}
+
+// Works until the input has ended and every preview has caught up, or until the task is canceled.
+// The first revision affects every preview, since the commands may have changed since the last run.
+pub fn Runner.run(edit self, take first_change: Edit) {
+  _ = @store.revise(first_change)
+  @announce(List.filled_by(@previews.size, at => Size(at)))
+  @store.save()
+
+  @keep_up() catch e {
+    // Canceling the task also makes its file calls fail, which isn't worth reporting.
+    if not tasks.is_canceled() {
+      @chains.close()
+      fail e
+    }
+  }
+
+  as_cleanup(() => {
+    @chains.close()
+    @store.save()
+    @gallery.remove_unlinked()
+  })
+}
+
+// Says whether every line was accepted and no preview shows an error.
+pub fn Runner.is_all_well(self) -> Bool {
+  not @has_refused_a_line
+    and @previews.all(preview => @gallery.exhibit(preview.name())?.outcome is some(:built(_)))
+}
+
+fn Runner.keep_up(edit self) {
+  // Each round begins with a wait, so that a selection that's already in the pipe counts from the
+  // first chain on.
+  while @is_input_open or not @schedule.is_settled() {
+    input = @wait()
+    if tasks.is_canceled() { return }
+    var was_busy = not @schedule.is_settled()
+
+    // Endings come before edits, so that a chain which has just finished isn't thrown away.
+    while @chains.advance() is some(ended) { @finish(ended) }
+    latest = @schedule.latest
+    @handle_input(input)
+    was_busy = was_busy or @schedule.latest > latest
+    @cancel_wasteful_chains()
+
+    // A revision is saved before it's built, so that a restart can't go back behind what's shown.
+    @store.save()
+    @start_chains()
+    @gallery.remove_replaced_before(Clock.monotonic() - gallery.linger)
+
+    if was_busy and @schedule.is_settled() { @report("settled at revision {@schedule.latest}") }
+    if not @news.is_empty() { io.write_stdout(replace(edit @news, "")) }
+  }
+}
+
+fn Runner.wait(edit self) -> Stdin.read {
+  is_input_open = @is_input_open
+  pause = if @schedule.is_settled() and not @gallery.has_lingering() { forever } else { tick }
+  (_, input, _) = tasks.race(
+    () => @chains.wait(),
+    () => if is_input_open { Stdin.read(64 << 10) } else { wait_until_canceled() },
+    () => tasks.sleep(pause),
+  )
+  input
+}
+
+fn wait_until_canceled() -> Stdin.read {
+  _ = tasks.sleep(forever)
+  :canceled
+}
+
+fn Runner.handle_input(edit self, take input: Stdin.read) {
+  var bytes = List<u8>()
+  match take input {
+    :ok(chunk) => bytes = chunk
+    :closed => @is_input_open = false
+    :timed_out | :canceled => return
+    :failed(reason) => fail error.other("the edits can't be read: {reason}")
+    :malformed => fail error.other("the edits can't be read")
+  }
+
+  while @lines.next_from_buffer(edit bytes, not @is_input_open) {
+    if @lines.line().trim().is_empty() { continue }
+    message = messages.parse(@lines.line(), @plan.screens) catch e {
+      Log.line("keepup: line {@lines.number} is refused: {e}")
+      @has_refused_a_line = true
+      continue
+    }
+
+    if message.select is some(screen) { @select(screen) }
+    if take message.change is some(change) {
+      changed = @store.revise(change)
+      @announce(project.affected(@previews, changed))
+    }
+  }
+}
+
+fn Runner.select(edit self, screen: Str) {
+  at = @plan.screens.find_where(known => known == screen) else panic("parse checks the screen")
+  @schedule.select(at)
+  @report("selected {screen}")
+}
+
+// Tells the schedule of the revision that the store has just made.
+fn Runner.announce(edit self, affected: [Size]) {
+  revision = @store.design.revision
+  @schedule.revise(revision, affected, Clock.monotonic())
+  @report("revision {revision} affects {affected.size.with_noun("preview", "previews")}")
+}
+
+fn Runner.cancel_wasteful_chains(edit self) {
+  now = Clock.monotonic()
+  for at, chain in copy @chains.running {
+    is_nearly_done = @pace.is_nearly_done(at, chain.timings.size, now - chain.step_began)
+    if @schedule.cancel_if_wasteful(at, is_nearly_done, now) {
+      @chains.stop(at)
+      @report("canceled {chain.preview.name()} {chain.revision}")
+    }
+  }
+}
+
+fn Runner.start_chains(edit self) {
+  while not tasks.is_canceled() and @schedule.start_next(Clock.monotonic()) is some(at) {
+    @report("started {@previews[at].name()} {@schedule.latest}")
+    if @chains.start(at, @previews[at], @store) is some(ended) { @finish(ended) }
+  }
+}
+
+fn Runner.finish(edit self, ended: Ended) {
+  // Once a signal has come, a chain may fail just because this program is stopping.
+  if tasks.is_canceled() { return }
+
+  if ended.ending is :succeeded(_) { @pace.record(ended.at, ended.chain.timings) }
+  if @schedule.finish(ended.at, Clock.monotonic()) is some(revision) { @show(ended, revision) }
+  @chains.remove_workspace(ended.chain)
+}
+
+fn Runner.show(edit self, ended: Ended, revision: design.Revision) {
+  require revision == ended.chain.revision, "a result is labeled with the revision of its files"
+
+  name = ended.chain.preview.name()
+  match ended.ending {
+    :succeeded(output) => {
+      @gallery.show_result(name, revision, @chains.folder, output, @plan.extension)
+      @report("built {name} {revision}")
+    }
+    :failed(message) => {
+      @gallery.show_error(name, revision, message)
+      @report("failed {name} {revision}")
+    }
+  }
+}
+
+fn Runner.report(edit self, line: Str) { @news.add("{line}\n") }
