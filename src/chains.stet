@@ -2,7 +2,6 @@
 //
 //   work/NAME.REVISION/design/    a copy of the files that it reads, and its working folder
 //   work/NAME.REVISION/N.output   what step N printed, which is the next step's input
-//   work/NAME.REVISION/N.errors
 import children
 import exec
 import io
@@ -30,12 +29,17 @@ pub data Chain {
 pub type Ending = succeeded(output: Text) | failed(message: Text)
 pub data Ended { at: Size, chain: Chain, ending: Ending }
 
+// What a running step has written. It comes through pipes and not straight into files, because many
+// commands exit with 0 even if a full disk cut their output short.
+type Capture { output: io.File, errors: List<u8> = [], failure: io.Error? = none }
+
 // A chain is known by its preview's position.
 pub type Chains {
   options: Options,
   path: Path,
   pub readonly folder: io.Folder,
   pub readonly running: Map<Size, Chain> = Map(),
+  captures: Map<Size, Capture> = Map(),
   commands: children.Children<Size>,
 }
 
@@ -55,6 +59,7 @@ pub fn Chains.open(path: Path, options: Options) -> Chains {
 }
 
 fn Chain.workspace(self) -> Text { "{@preview.name()}.{@revision}" }
+fn Chain.output(self) -> Text { "work/{@workspace()}/{@timings.size}.output" }
 
 // Starts a chain on the store's latest revision. If its files can't be copied, it ends at once.
 pub fn Chains.start(edit self, at: Size, preview: Preview, source: Store) -> Ended? {
@@ -64,20 +69,23 @@ pub fn Chains.start(edit self, at: Size, preview: Preview, source: Store) -> End
   }
 
   @start_step(at, chain)
-  none
 }
 
-fn Chains.start_step(edit self, at: Size, take chain: Chain) {
+fn Chains.start_step(edit self, at: Size, take chain: Chain) -> Ended? {
+  output = @folder.create_new(chain.output(), none) catch e {
+    return Ended { at, ending: :failed(@explain(chain, "couldn't start: {e}", [])), chain }
+  }
+
   step = chain.timings.size
   workspace: Path = "{@path}/work/{chain.workspace()}"
   design_folder: Path = "{workspace}/design"
   options = exec.Start {
     input: if step == 0 { :discard } else { :file("{workspace}/{step - 1}.output", :read) },
-    output: :file("{workspace}/{step}.output", :truncate),
-    error: :file("{workspace}/{step}.errors", :truncate),
+    output: :pipe,
+    error: :pipe,
     folder: design_folder.any_links(),
-    // A step only counts as ended once all that it started has gone, even a daemon. So nothing can
-    // write to its output after that's been passed on.
+    // A step only counts as ended once all that it started has gone, even a daemon. So nothing
+    // from a canceled chain runs on beside the chain that takes its place.
     group: :tree(0s),
     env: [
       exec.Variable { name: "PREVIEW_SCREEN", value: chain.preview.screen },
@@ -95,34 +103,59 @@ fn Chains.start_step(edit self, at: Size, take chain: Chain) {
 
   chain.step_began = Clock.monotonic()
   @running[at] = chain
+  @captures[at] = Capture { output }
+  none
 }
 
-// Waits until a step ends. Canceling this loses nothing.
+// Waits until a step writes or ends. Canceling this loses nothing.
 pub fn Chains.wait(edit self) { @commands.wait() }
 
-// Moves each chain whose step has ended on to its next step, and returns one that has no more.
+// Saves what the steps have written, and moves each chain whose step has ended on to its next one.
+// Returns a chain that has ended, if there is one.
 pub fn Chains.advance(edit self) -> Ended? {
   while @commands.next() is some(event) {
-    :exited(at, result) = event else panic("a step has no pipes")
-    var chain = @running.swap_remove(at) else panic("each command belongs to a chain")
-    if result.status is not :exited(0) {
-      return Ended { at, ending: :failed(@explain(chain, result.status)), chain }
+    match event {
+      :output(at, bytes) => if not @captures[at].add_output(bytes) { @commands.stop(at) }
+      :error(at, bytes) => @captures[at].add_errors(bytes)
+      :writable(_) => panic("nothing is sent to a step")
+      :exited(at, result) => if @end_step(at, result.status) is some(ended) { return ended }
     }
-
-    output = "work/{chain.workspace()}/{chain.timings.size}.output"
-    chain.timings.push(Clock.monotonic() - chain.step_began)
-    if chain.timings.size == @options.steps.size {
-      return Ended { at, chain, ending: :succeeded(output) }
-    }
-
-    @start_step(at, chain)
   }
 
   none
 }
 
-fn Chains.explain(self, chain: Chain, status: exec.ExitStatus) -> Text {
-  reason: Text = match status {
+// Returns false if the output can't be saved.
+fn Capture.add_output(edit self, bytes: [u8]) -> Bool {
+  if @failure is none {
+    @output.add(bytes) catch e { @failure = e }
+  }
+
+  @failure is none
+}
+
+fn Capture.add_errors(edit self, bytes: [u8]) {
+  @errors.extend(bytes)
+  if @errors.size > max_error_bytes { @errors.remove_range(0, @errors.size - max_error_bytes) }
+}
+
+fn Chains.end_step(edit self, at: Size, status: exec.ExitStatus) -> Ended? {
+  var chain = @running.swap_remove(at) else panic("each command belongs to a chain")
+  capture = @captures.swap_remove(at) else panic("each command has a capture")
+  if @problem(status, capture) is some(problem) {
+    return Ended { at, ending: :failed(@explain(chain, problem, capture.errors)), chain }
+  }
+
+  output = chain.output()
+  chain.timings.push(Clock.monotonic() - chain.step_began)
+  if chain.timings.size < @options.steps.size { return @start_step(at, chain) }
+  Ended { at, chain, ending: :succeeded(output) }
+}
+
+fn Chains.problem(self, status: exec.ExitStatus, capture: Capture) -> Text? {
+  if capture.failure is some(cause) { return "lost its output: {cause}" }
+  match status {
+    :exited(0) => none
     :exited(code) => "failed with exit code {code}"
     :killed(signal) => "was killed by signal {signal}"
     :timed_out => "took longer than {@options.timeout}"
@@ -131,20 +164,10 @@ fn Chains.explain(self, chain: Chain, status: exec.ExitStatus) -> Text {
     :not_runnable => "couldn't start, since sh can't be run"
     :failed(cause) => "couldn't start: {cause}"
   }
-
-  step = chain.timings.size
-  errors = @read_end("work/{chain.workspace()}/{step}.errors") catch e {
-    if e.reason is :missing { "" } else { "Its messages couldn't be read: {e}\n" }
-  }
-
-  "{@options.steps[step].name} {reason}\n{errors}"
 }
 
-fn Chains.read_end(self, path: Str) -> Text {
-  file = @folder.open(path)
-  var end = List<u8>()
-  file.read_with(at: max(file.size() - max_error_bytes, 0), f: chunk => end.extend(chunk))
-  end.utf8_lossy()
+fn Chains.explain(self, chain: Chain, problem: Str, errors: [u8]) -> Text {
+  "{@options.steps[chain.timings.size].name} {problem}\n{errors.utf8_lossy()}"
 }
 
 // Begins to stop a chain. `advance` reports it as failed once its processes have gone.
@@ -156,6 +179,7 @@ pub fn Chains.remove_workspace(self, chain: Chain) { @remove_or_warn("work/{chai
 pub fn Chains.close(edit self) {
   @commands.stop_all()
   @running.clear()
+  @captures.clear()
   @remove_or_warn("work")
 }
 

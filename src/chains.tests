@@ -6,9 +6,10 @@ import ./project { Step }
 
 fn shell() -> FakeExec {
   var fake = FakeExec.new()
-  fake.register("sh", Script { steps: [:sleep(1s)] })
-  fake.register("sh", Script { code: 3 }, ["broken"])
+  fake.register("sh", Script { steps: [:sleep(1s), :stdout("picture")] })
+  fake.register("sh", Script { steps: [:stderr("no such word\n")], code: 3 }, ["broken"])
   fake.register("sh", Script { steps: [:sleep(24h)], ignores_signals: true }, ["stuck"])
+  fake.register("sh", Script { steps: [:stderr("x".repeat(99_000) + "end")], code: 1 }, ["noisy"])
   fake
 }
 
@@ -48,13 +49,16 @@ test "the steps run in turn, and are timed" {
   expect Exec.calls == [["sh", "-c", "wording"], ["sh", "-c", "drawing"]]
   expect ended.at == 4 and ended.chain.timings == [1s, 1s]
   expect ended.ending == :succeeded("work/apply.de.small.7/1.output")
+  expect io.read_text("state/work/apply.de.small.7/1.output") == "picture"
   chains.remove_workspace(ended.chain)
   expect io.list_names("state/work").is_empty()
 }
 
 test "a step that fails or hangs ends its chain" {
-  (step, message) =
-    each(("broken", "broken failed with exit code 3\n"), ("stuck", "stuck took longer than 60s\n"))
+  (step, message) = each(
+    ("broken", "broken failed with exit code 3\nno such word\n"),
+    ("stuck", "stuck took longer than 60s\n"),
+  )
   var chains = chains_of(["wording", project.Name(step), "drawing"])
   expect chains.start(0, preview, store_with([])) is none
   expect chains.run_to_end().ending == :failed(message) and Exec.calls.size == 2
@@ -76,4 +80,11 @@ test "a design in which a file is also a folder fails the chain" {
   var chains = chains_of(["wording"])
   expect chains.start(0, preview, store_with(["a", "a/b"]))?.ending is some(:failed(_))
   expect Exec.calls.is_empty()
+}
+
+test "a long error keeps its end" {
+  var chains = chains_of(["noisy"])
+  expect chains.start(0, preview, store_with([])) is none
+  expect chains.run_to_end().ending
+    == :failed("noisy failed with exit code 1\n{"x".repeat(max_error_bytes - 3)}end")
 }

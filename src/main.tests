@@ -179,3 +179,136 @@ test "it only writes in a folder that's its own" with scenarios {
     expect run_command(command) == refusal("another keepup is using out")
   })
 }
+
+const all_previews: List<Text> = ["apply.en", "apply.de", "offer.en", "offer.de"]
+
+table File | path: Str       | first: Str {
+  apply    | "screens/apply" | "Apply"
+  offer    | "screens/offer" | "Offer"
+  en       | "words/en"      | "en"
+  de       | "words/de"      | "de"
+  theme    | "theme"         | "blue"
+}
+
+// A plain model: every revision of the design, and the last revision seen of each preview.
+data History { designs: List<Map<Text, Text>>, seen: Map<Text, Int> = Map() }
+
+fn History.new() -> History {
+  History { designs: [Map.of(File.all, file => (Text(file.path), Text(file.first)))] }
+}
+
+// Returns the line for an edit that writes its own revision's number in these files.
+fn History.edit_line(edit self, files: [File]) -> Text {
+  var next = copy @designs[@designs.size - 1], written = Map<Text, Text>()
+  for file in files {
+    next[file.path] = "{@designs.size + 1}"
+    written[file.path] = "{@designs.size + 1}"
+  }
+
+  @designs.push(next)
+  `{"write":` + json.encode(written) + "}\n"
+}
+
+fn History.picture_at(self, name: Str, revision: Int) -> Text {
+  (screen, some(language)) = name.cut('.') else panic("a name has a dot")
+  files = @designs[revision - 1]
+  "[{files["words/{language}"]}][{files["screens/{screen}"]}][{files["theme"]}]"
+}
+
+// Expects that no preview has gone back, and that each shows just the revision that it says.
+fn History.look(edit self) {
+  for name in all_previews {
+    revision = revision_of(name) else 0
+    shown = picture(name)
+    expect revision >= (@seen.get(name) else 0)
+    @seen[name] = revision
+    if revision > 0 and revision_of(name) == revision {
+      expect shown == @picture_at(name, revision)
+    }
+  }
+}
+
+fn History.expect_latest(self) {
+  for name in all_previews { expect picture(name) == @picture_at(name, @designs.size) }
+}
+
+test "under constant editing, chains are canceled but every preview keeps moving" with scenarios {
+  with_design(() => {
+    process = start_settled("--jobs 2")
+    process.type_text(`{"select":"offer"}` + "\n")
+    var history = History.new()
+    for _ in 0..3 {
+      // A round of the selected screen takes up to 10 s: the stale limit, an edit and a chain. The
+      // other two previews get a turn after the second round and the third, and then take 4 s.
+      before = copy history.seen
+      for _ in 0..50 {
+        process.type_text(history.edit_line(File.all))
+        pause(700ms)
+        history.look()
+      }
+
+      expect all_previews.all(name => history.seen[name] > (before.get(name) else 1))
+    }
+
+    process.close_input()
+    expect process.wait_for_exit(1m) == 0 and reported(process.stdout(), "canceled").size > 0
+    history.expect_latest()
+  })
+}
+
+type Tenths = Int where 0 <= it <= 50
+type Action = change(File, File) | select_apply | select_offer | idle(Tenths)
+type Actions = List<Action> where it.size <= 12
+
+test "whatever the designer does, each preview shows one revision and ends at the latest" (
+  actions: Actions,
+  has_one_job: Bool,
+) with scenarios {
+  with_design(() => {
+    process = start_command("{command} --jobs {if has_one_job { 1 } else { 3 }}")
+    var history = History.new()
+    for action in actions {
+      match action {
+        :change(first, second) => process.type_text(history.edit_line([first, second]))
+        :select_apply => process.type_text(`{"select":"apply"}` + "\n")
+        :select_offer => process.type_text(`{"select":"offer"}` + "\n")
+        :idle(tenths) => pause(100ms * tenths)
+      }
+
+      pause(300ms)
+      history.look()
+    }
+
+    process.close_input()
+    expect process.wait_for_exit(1m) == 0
+    history.look()
+    history.expect_latest()
+  })
+}
+
+test "after a crash, a power cut or a bad disk, no preview goes back" with scenarios {
+  with_design(() => {
+    expect run_command(command).exit_code == 0
+    var history = History.new()
+    _ = history.edit_line([])  // The next start is a revision too.
+    line = history.edit_line([:apply, :de])
+    _ = simulate(() => run_command("project.json out", input: line))
+
+    // A fault may fail a chain, whose error then takes the picture's place.
+    before = all_previews.map(name => revision_of(name) else 0)
+    for at, name in all_previews {
+      expect 1 <= before[at] <= 3
+      expect picture(name) == history.picture_at(name, before[at])
+        or read_shown("{name}.small/error.txt") is not none
+    }
+
+    // The edit is kept whole or not at all, and it's kept if any preview has shown it.
+    expect run_command("project.json out").exit_code == 0
+    is_kept = picture("apply.de") == history.picture_at("apply.de", 3)
+    expect is_kept or not before.has(3)
+    for at, name in all_previews {
+      expect (revision_of(name) else 0) > before[at]
+      expect picture(name) == history.picture_at(name, if is_kept { 3 } else { 1 })
+    }
+  })
+}
