@@ -6,6 +6,7 @@
 //   revisions/apply.de.small.12/preview.svg, or error.txt
 import file_details
 import io
+import markup
 import system
 import ./design { Revision }
 
@@ -113,6 +114,8 @@ fn Gallery.publish(edit self, name: Str, take exhibit: Exhibit) {
 
   @exhibits[name] = exhibit
 }
+
+pub fn Gallery.show_page(self, page: Html) { @folder.save("index.html", page.text()) }
 
 pub fn Gallery.has_lingering(self) -> Bool { not @replaced.is_empty() }
 

@@ -163,6 +163,35 @@ test "a restart carries on from the last edit, and an import replaces it" with s
   })
 }
 
+fn page_has(text: Str) -> Bool {
+  read_shown("index.html") is some(html) and html.contains(text)
+}
+
+test "the page shows each preview's revision, and says which are behind" with scenarios {
+  with_design(() => {
+    process = start_settled("--jobs 1")
+    process.type_text(`{"select":"offer","remove":["words/de"]}` + "\n")
+    pause(500ms)
+    expect page_has(
+      "<h1>Revision 2</h1>\n<p>2 of 4 previews are up to date.</p>\n<h2>offer <small>"
+    )
+    expect page_has("revision 1, building 2") and page_has("revision 1, waiting")
+    expect page_has("./revisions/offer.de.small.1/preview.txt")
+
+    settle_at(process, 2)
+    expect page_has("revision 2, up to date") and page_has("wording failed with exit code 3")
+    expect not page_has("offer.de.small.1") and page_has("http-equiv")
+    pause(6s)
+    expect read_shown("revisions/offer.de.small.1/revision") is none
+
+    process.type_text(writing("theme", "red"))
+    pause(500ms)
+    process.signal(:int)
+    expect process.wait_for_exit(1s) == 130
+    expect page_has("revision 1, out of date") and not page_has("http-equiv")
+  })
+}
+
 fn refusal(message: Str) -> CommandResult {
   CommandResult { exit_code: 2, stderr: "keepup: {message}\n" }
 }

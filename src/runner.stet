@@ -12,11 +12,15 @@ import ./project { Preview, Project }
 import ./schedule { Schedule }
 import ./store { Store }
 import ./design
+import ./page
 
 pub data Options { limits: schedule.Limits, nearly_done: pace.Percent }
 
 // How often the loop looks at the time while there's work to do. It sleeps when there's none.
 const tick = 100ms
+
+// The page lists every preview, so it's written at most this often while they're changing.
+const page_interval = 250ms
 
 pub type Runner {
   plan: Project,
@@ -31,6 +35,8 @@ pub type Runner {
   has_refused_a_line: Bool = false,
   // The lines to print at the end of this round, by when all that they report has been saved.
   news: Text = "",
+  is_page_behind: Bool = false,
+  page_written: MonotonicTime = MonotonicTime.distant_past(),
 }
 
 pub fn Runner.new(
@@ -71,6 +77,7 @@ pub fn Runner.run(edit self, take first_change: Edit) {
   as_cleanup(() => {
     @chains.close()
     @store.save()
+    @write_page(false)
     @gallery.remove_unlinked()
   })
 }
@@ -99,9 +106,9 @@ fn Runner.keep_up(edit self) {
     // A revision is saved before it's built, so that a restart can't go back behind what's shown.
     @store.save()
     @start_chains()
-    @gallery.remove_replaced_before(Clock.monotonic() - gallery.linger)
 
     if was_busy and @schedule.is_settled() { @report("settled at revision {@schedule.latest}") }
+    @refresh_page()
     if not @news.is_empty() { io.write_stdout(replace(edit @news, "")) }
   }
 }
@@ -204,4 +211,23 @@ fn Runner.show(edit self, ended: Ended, revision: design.Revision) {
   }
 }
 
-fn Runner.report(edit self, line: Str) { @news.add("{line}\n") }
+fn Runner.report(edit self, line: Str) {
+  @news.add("{line}\n")
+  @is_page_behind = true
+}
+
+fn Runner.refresh_page(edit self) {
+  is_due = @schedule.is_settled() or Clock.monotonic() - @page_written >= page_interval
+  if @is_page_behind and is_due { @write_page(true) }
+
+  // The page may refer to a replaced result until it's been written again.
+  if not @is_page_behind {
+    @gallery.remove_replaced_before(Clock.monotonic() - gallery.linger)
+  }
+}
+
+fn Runner.write_page(edit self, is_live: Bool) {
+  @gallery.show_page(page.draw(@previews, @schedule, @gallery, is_live))
+  @is_page_behind = false
+  @page_written = Clock.monotonic()
+}

@@ -1,0 +1,71 @@
+// Draws index.html, which shows every preview with its revision and how far behind it is.
+import markup
+import ./gallery { Gallery }
+import ./progress { Progress }
+import ./project { Preview }
+import ./schedule { Schedule }
+
+const style: Html = embed "style.html"
+
+const image_extensions: List<Text> = ["svg", "png", "jpg", "jpeg", "gif", "webp", "avif"]
+
+// A live page reloads itself. The last one that a run writes doesn't.
+pub fn draw(previews: [Preview], plan: Schedule, shown: Gallery, is_live: Bool) -> Html {
+  var sections = List<Html>()
+  for first in 0..previews.size by plan.per_screen {
+    var cards = List<Html>()
+    for at in first..first + plan.per_screen {
+      cards.push(card(previews[at], plan.previews[at], shown, is_live))
+    }
+
+    is_selected = plan.is_selected(first)
+    mark: Html = if is_selected { " <small>selected</small>" } else { "" }
+    section: Html = "<h2>{previews[first].screen}{mark}</h2>\n<section>\n{cards}</section>\n"
+    sections.insert(if is_selected { 0 } else { sections.size }, section)
+  }
+
+  reload: Html = if is_live { "<meta http-equiv='refresh' content='1'>" } else { "" }
+  up_to_date = plan.previews.count(preview => preview.is_up_to_date())
+  ending = if is_live { "" } else { " keepup has stopped." }
+  """
+    <!doctype html>
+    <html lang="en"><meta charset="utf-8">{reload}<title>Previews</title>
+    {style}
+    <h1>Revision {plan.latest}</h1>
+    <p>{up_to_date} of {previews.size} previews are up to date.{ending}</p>
+    {sections}
+    """
+}
+
+fn card(preview: Preview, state: Progress, shown: Gallery, is_live: Bool) -> Html {
+  name = preview.name()
+  var body: Html = "<pre class='empty'>Not built yet</pre>", label = ""
+  if shown.exhibit(name) is some(exhibit) {
+    label = "revision {exhibit.revision}, "
+    body = match exhibit.outcome {
+      :built(file) => picture(name, exhibit.revision, file)
+      :failed(message) => "<pre class='error'>{message}</pre>"
+    }
+  }
+
+  kind = if state.is_up_to_date() { "current" } else { "stale" }
+  caption: Html =
+    "<b>{preview.language} · {preview.size}</b><span>{label}{status(state, is_live)}</span>"
+  "<figure class='{kind}'><figcaption>{caption}</figcaption>{body}</figure>\n"
+}
+
+// The address names the revision and doesn't go through the preview's link, so the picture always
+// matches the label beside it.
+fn picture(name: Str, revision: Int, file: Str) -> Html {
+  if image_extensions.any(extension => file.lower_ascii().ends_with(".{extension}")) {
+    "<img alt='{name}' src='./revisions/{name}.{revision}/{file}'>"
+  } else {
+    "<iframe title='{name}' sandbox src='./revisions/{name}.{revision}/{file}'></iframe>"
+  }
+}
+
+fn status(state: Progress, is_live: Bool) -> Text {
+  if state.is_up_to_date() { return "up to date" }
+  if not is_live { return "out of date" }
+  if state.run is some(run) and not run.is_canceled { "building {run.revision}" } else { "waiting" }
+}
