@@ -1,0 +1,2 @@
+field monthly
+text small_print

@@ -1,0 +1,1 @@
+430 932

@@ -1,0 +1,1 @@
+320 568

@@ -1,0 +1,3 @@
+brand #2457d6
+paper #ffffff
+ink #1b2330

@@ -1,0 +1,13 @@
+{
+  "screens": ["apply", "offer"],
+  "languages": ["en", "de", "es"],
+  "sizes": ["small", "large"],
+  "reads": ["screens/{screen}", "words/{language}", "sizes/{size}", "theme"],
+  "screen_reads": {"offer": ["parts"]},
+  "steps": [
+    {"name": "wording", "run": "awk -f \"$PREVIEW_PROJECT/tools/wording.awk\" words/* screens/*"},
+    {"name": "layout", "run": "awk -f \"$PREVIEW_PROJECT/tools/layout.awk\" sizes/* -"},
+    {"name": "drawing", "run": "sleep 0.5; awk -f \"$PREVIEW_PROJECT/tools/drawing.awk\" theme -"}
+  ],
+  "extension": "svg"
+}
