@@ -192,6 +192,28 @@ test "the page shows each preview's revision, and says which are behind" with sc
   })
 }
 
+test "whenever a signal comes, the last page says truly what's shown" with scenarios {
+  delay = each(0..40) * 5ms
+  with_design(() => {
+    process = start_settled()
+    process.type_text(writing("words/de", "DE"))
+    pause(4s + delay)
+    process.signal(:term)
+    expect process.wait_for_exit(1s) == 143 and process.stderr() == ""
+    caught_up = ["apply.de", "offer.de"].count(name => revision_of(name) == 2)
+    expect page_has("{2 + caught_up} of 4 previews are up to date. keepup has stopped.")
+  })
+}
+
+test "no more chains run at once than --jobs allows" with scenarios {
+  (jobs, rounds) = each((1, 4), (2, 2), (3, 2), (4, 1))
+  with_design(() => {
+    began = Clock.monotonic()
+    expect run_command("{command} --jobs {jobs}").exit_code == 0
+    expect (Clock.monotonic() - began) / 4s == rounds
+  })
+}
+
 fn refusal(message: Str) -> CommandResult {
   CommandResult { exit_code: 2, stderr: "keepup: {message}\n" }
 }

@@ -67,16 +67,12 @@ pub fn Runner.run(edit self, take first_change: Edit) {
   @store.save()
 
   @keep_up() catch e {
-    // Canceling the task also makes its file calls fail, which isn't worth reporting.
-    if not tasks.is_canceled() {
-      @chains.close()
-      fail e
-    }
+    as_cleanup(() => @chains.close())
+    fail e
   }
 
   as_cleanup(() => {
     @chains.close()
-    @store.save()
     @write_page(false)
     @gallery.remove_unlinked()
   })
@@ -94,23 +90,32 @@ fn Runner.keep_up(edit self) {
   while @is_input_open or not @schedule.is_settled() {
     input = @wait()
     if tasks.is_canceled() { return }
-    var was_busy = not @schedule.is_settled()
 
-    // Endings come before edits, so that a chain which has just finished isn't thrown away.
-    while @chains.advance() is some(ended) { @finish(ended) }
-    latest = @schedule.latest
-    @handle_input(input)
-    was_busy = was_busy or @schedule.latest > latest
-    @cancel_wasteful_chains()
-
-    // A revision is saved before it's built, so that a restart can't go back behind what's shown.
-    @store.save()
-    @start_chains()
-
-    if was_busy and @schedule.is_settled() { @report("settled at revision {@schedule.latest}") }
-    @refresh_page()
-    if not @news.is_empty() { io.write_stdout(replace(edit @news, "")) }
+    // A signal takes effect between rounds, so that the schedule and the gallery always agree.
+    tasks.uncanceled(forever, () => @play_round(input))
+    if @news.is_empty() { continue }
+    io.write_stdout(replace(edit @news, "")) catch io.Error { reason: :canceled, .. } { return }
   }
+}
+
+fn Runner.play_round(edit self, input: Stdin.read) {
+  was_settled = @schedule.is_settled()
+  previous = @schedule.latest
+
+  // Endings come before edits, so that a chain which has just finished isn't thrown away.
+  while @chains.advance() is some(ended) { @finish(ended) }
+  @handle_input(input)
+  @cancel_wasteful_chains()
+
+  // A revision is saved before it's built, so that a restart can't go back behind what's shown.
+  @store.save()
+  @start_chains()
+
+  if @schedule.is_settled() and (not was_settled or @schedule.latest > previous) {
+    @report("settled at revision {@schedule.latest}")
+  }
+
+  @refresh_page()
 }
 
 fn Runner.wait(edit self) -> Stdin.read {
@@ -129,9 +134,9 @@ fn wait_until_canceled() -> Stdin.read {
   :canceled
 }
 
-fn Runner.handle_input(edit self, take input: Stdin.read) {
+fn Runner.handle_input(edit self, input: Stdin.read) {
   var bytes = List<u8>()
-  match take input {
+  match input {
     :ok(chunk) => bytes = chunk
     :closed => @is_input_open = false
     :timed_out | :canceled => return
@@ -180,16 +185,13 @@ fn Runner.cancel_wasteful_chains(edit self) {
 }
 
 fn Runner.start_chains(edit self) {
-  while not tasks.is_canceled() and @schedule.start_next(Clock.monotonic()) is some(at) {
+  while @schedule.start_next(Clock.monotonic()) is some(at) {
     @report("started {@previews[at].name()} {@schedule.latest}")
     if @chains.start(at, @previews[at], @store) is some(ended) { @finish(ended) }
   }
 }
 
 fn Runner.finish(edit self, ended: Ended) {
-  // Once a signal has come, a chain may fail just because this program is stopping.
-  if tasks.is_canceled() { return }
-
   if ended.ending is :succeeded(_) { @pace.record(ended.at, ended.chain.timings) }
   if @schedule.finish(ended.at, Clock.monotonic()) is some(revision) { @show(ended, revision) }
   @chains.remove_workspace(ended.chain)
