@@ -26,3 +26,11 @@ test "a line that's cut short, misspelled or ambiguous is refused" {
   expect parse(`{"write":{"a":"b"},"remove":["a"]}`, screens) fails Refusal.repeated_path("a")
   expect parse(`{"write":{"a":"b"},"select":"x"}`, screens) fails Refusal.unknown_screen("x")
 }
+
+fn removing(path: Str) -> Text { `{"remove":["PATH"]}`.replace("PATH", path) }
+
+test "a path that's too deep or has too long a name is refused" {
+  (longest, more) = each(("a/".repeat(63) + "a", "/a"), ("a".repeat(255), "a"))
+  expect parse(removing(longest), screens).change is not none
+  expect parse(removing(longest + more), screens) fails Refusal.malformed(_)
+}

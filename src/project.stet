@@ -5,7 +5,14 @@ import json { Json }
 pub type Name = Text where is_name(it), "must be 1 to 64 letters, digits, - or _"
 
 // The path of a file or a folder within the design.
-pub type DesignPath = Text where is_design_path(it), "must be a relative path with no . or .. in it"
+pub type DesignPath = Text
+  where is_design_path(it),
+    "must be a relative path with no . or .. in it, of up to 64 names of up to 255 bytes"
+
+// Making and removing a workspace that's thousands of folders deep would hold up every preview for
+// minutes.
+const max_path_depth = 64
+const max_file_name_bytes = 255  // Linux allows no more.
 
 type Names = List<Name> where are_distinct(it), "must list at least one name, and none twice"
 pub type Steps = List<Step> where it.size > 0, "must list at least one step"
@@ -43,7 +50,11 @@ fn is_name(text: Str) -> Bool {
 fn are_distinct(names: [Name]) -> Bool { names.size > 0 and Set.of(names).size == names.size }
 
 fn is_design_path(text: Str) -> Bool {
-  not text.has(0) and text.split('/').all(part => part != "" and part != "." and part != "..")
+  text.split('/').count() <= max_path_depth and text.split('/').all(name => is_file_name(name))
+}
+
+fn is_file_name(name: Str) -> Bool {
+  1 <= name.size <= max_file_name_bytes and not name.has(0) and name != "." and name != ".."
 }
 
 fn is_template(text: Str) -> Bool {

@@ -103,7 +103,8 @@ pub fn Store.replacement(self, source: io.Folder) -> Edit {
   for path, _ in @design.files { change[path] = none }
   for entry in source.walk("", below => not is_hidden(below)) {
     if is_hidden(entry.name) or entry.stat.kind is :folder { continue }
-    change[DesignPath(entry.name)] = source.read(entry.name)
+    path = DesignPath.of(entry.name) else fail source.error(entry.name, :invalid)
+    change[path] = source.read(path)
   }
 
   change

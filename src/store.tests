@@ -83,3 +83,9 @@ test "a power cut leaves one whole revision, and no older one than was saved" (
   expect after.design.revision == 2 or not is_saved
   expect after.given() == ["a=1 theme/ink=one", "a=2 theme/ink=two"][after.design.revision - 1]
 }
+
+test "an import of a file that's too deep is refused" {
+  Fs.files["source/{"a/".repeat(64)}a"] = []
+  source = io.Folder.open_to_read("source")
+  expect open().replacement(source) fails io.Error { reason: :invalid, .. }
+}
