@@ -20,7 +20,7 @@ data Arguments {
   project: cli.File,               // the JSON file that lists the screens and the commands
   previews: cli.File,              // the folder to show the previews in
   source: cli.File?,               // replace the saved design with this folder's files
-  jobs: Jobs = 4,                  // how many chains to run at once
+  jobs: schedule.Count = 4,        // how many chains to run at once
   nearly_done: pace.Percent = 75,  // let an outdated chain finish if it's this far along
   max_stale: StaleLimit = 5s,      // or if its preview has been stale for this long
   timeout: Timeout = 1m,           // the time limit for each step
@@ -35,7 +35,6 @@ Arguments is cli.Cli {
   timeout as "--timeout DURATION"
 }
 
-type Jobs = Size where it >= 1, "must be at least 1"
 type StaleLimit = Duration where it >= 0s, "can't be negative"
 type Timeout = Duration where it > 0s, "must be more than 0s"
 

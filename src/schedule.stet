@@ -2,7 +2,7 @@
 import ./design { Revision }
 import ./progress { Progress }
 
-pub data Limits { jobs: Size, max_stale: Duration }
+pub data Limits { jobs: Count, max_stale: Duration }
 
 pub type Schedule {
   pub readonly limits: Limits,
@@ -127,9 +127,12 @@ pub fn Schedule.cancel_if_wasteful(
   is_nearly_done: Bool,
   now: MonotonicTime,
 ) -> Bool {
-  claim if result {
-    not is_nearly_done and not @previews[at].is_overdue(@limits.max_stale, now)
-  }
+  claim result
+    == ((old @previews)[at].run is some(run)
+      and not run.is_canceled
+      and run.revision < @previews[at].wanted
+      and not is_nearly_done
+      and not @previews[at].is_overdue(@limits.max_stale, now))
 
   @previews[at].cancel_if_wasteful(is_nearly_done, @limits.max_stale, now)
 }

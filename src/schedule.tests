@@ -2,7 +2,7 @@ const max_stale = 5s
 const everything: List<Size> = [0, 1, 2, 3, 4, 5]
 
 // Makes three screens of two previews each, which all need building.
-fn all_waiting(jobs: Size, now: MonotonicTime) -> Schedule {
+fn all_waiting(jobs: Count, now: MonotonicTime) -> Schedule {
   var schedule = Schedule.new(3, 2, Limits { jobs, max_stale })
   schedule.revise(1, everything, now)
   schedule
