@@ -22,3 +22,23 @@ SPEC.md is a brief, so these were decided here.
 6. A chain is canceled when it's outdated, unless it's nearly done or its preview has been stale for
    too long, and never otherwise.
 7. No more chains run than I allowed, and a canceled one leaves no process behind.
+
+## Other rules that a user would notice
+- Each start is a new revision that rebuilds every preview, since the commands may have changed.
+- `--import` discards earlier edits that the imported folder doesn't have. It skips hidden files,
+  keeps no permissions, and refuses links and special files.
+- A line that's refused changes nothing, makes no revision, and is reported on standard error.
+- An edit that leaves a file as it was makes a revision, but affects no preview.
+- A path in the design has at most 64 names, since a far deeper one would stall every preview.
+- Apart from the selected screen, the preview that has been stale for longest goes next. A preview
+  is stale from the first edit that it doesn't show.
+- How far along a chain is goes by its steps' times in that preview's last success, or else in the
+  last success of any preview. Until this run has had one, no chain is nearly done. Nor is one whose
+  step is late by more than a whole chain's time.
+- An error takes the picture's place, and is tried again only after an edit that affects it or a
+  restart. It has the last 16 KiB of the step's messages.
+- A step that's canceled or too slow gets SIGTERM, and SIGKILL half a second later. Whatever a step
+  leaves running is killed when it exits.
+- SIGINT, SIGTERM and SIGHUP stop the chains without showing errors, and keep the edits read so far.
+- A preview that leaves the project is removed from the preview folder at the next start.
+- A folder that holds other files isn't used as the preview folder, and only one keepup can use it.
