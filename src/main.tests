@@ -338,6 +338,7 @@ test "whatever the designer does, each preview shows one revision and ends at th
 }
 
 test "after a crash, a power cut or a bad disk, no preview goes back" with scenarios {
+  set_time_limit(120s)
   with_design(() => {
     expect run_command(command).exit_code == 0
     var history = History.new()
