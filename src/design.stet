@@ -42,10 +42,31 @@ pub fn Design.revise(edit self, changes: Map<DesignPath, Digest?>) -> List<Desig
 
 // The files that a preview's chain is given.
 pub fn Design.files_for(self, preview: Preview) -> Map<DesignPath, Digest> {
+  // It gets every file that it reads, as that is in this revision, and no other.
+  claim every path: DesignPath {
+    result.get(path) == if preview.depends_on(path) { @files.get(path) } else { none }
+  }
+
   var files = Map<DesignPath, Digest>()
   for path, digest in @files {
     if preview.reads(path) { files[path] = digest }
   }
 
   files
+}
+
+// A preview that an edit doesn't affect counts as up to date. That hides no change, since its chain
+// would be given the same files as before. Nor is a preview rebuilt for nothing.
+pub fn is_affected_just_when_its_files_differ(
+  before: Design,
+  changes: Map<DesignPath, Digest?>,
+  previews: [Preview],
+  at: Size,
+) -> Bool {
+  require at < previews.size
+  claim result
+
+  var after = copy before
+  is_affected = project.affected(previews, after.revise(changes)).has(at)
+  is_affected == (after.files_for(previews[at]) != before.files_for(previews[at]))
 }

@@ -87,9 +87,21 @@ pub fn Project.previews(self) -> List<Preview> {
 
 pub fn Preview.name(self) -> Text { "{@screen}.{@language}.{@size}" }
 
+// What it means for a preview to read a file: the file is one of its inputs, or is in a folder that
+// is. The claims use this and the code doesn't, so that one slip can't change both.
+pub spec fn Preview.depends_on(self, path: [u8]) -> Bool {
+  any input in @inputs {
+    path == input.bytes or (input.bytes + ['/']).is_prefix_of(path)
+  }
+}
+
 // This one test decides both which files a chain is given and which edits affect its preview, so a
 // chain can't be given a file whose edits it would miss.
-pub fn Preview.reads(self, path: Str) -> Bool { @inputs.any(input => is_at_or_below(path, input)) }
+pub fn Preview.reads(self, path: Str) -> Bool {
+  claim result == @depends_on(path)
+
+  @inputs.any(input => is_at_or_below(path, input))
+}
 
 fn is_at_or_below(path: Str, input: Str) -> Bool {
   path.starts_with(input) and (path.size == input.size or path[input.size] == '/')
@@ -99,7 +111,7 @@ fn is_at_or_below(path: Str, input: Str) -> Bool {
 pub fn affected(previews: [Preview], changed: [DesignPath]) -> List<Size> {
   claim every at in result { at < previews.size }
   claim every at in 0..previews.size {
-    result.has(at) == changed.any(path => previews[at].reads(path))
+    result.has(at) == any path in changed { previews[at].depends_on(path) }
   }
 
   var found = List<Size>()
