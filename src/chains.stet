@@ -59,12 +59,28 @@ pub fn Chains.open(path: Path, options: Options) -> Chains {
 }
 
 fn Chain.workspace(self) -> Text { "{@preview.name()}.{@revision}" }
+fn Chain.design_folder(self) -> Text { "work/{@workspace()}/design" }
 fn Chain.output(self) -> Text { "work/{@workspace()}/{@timings.size}.output" }
 
 // Starts a chain on the store's latest revision. If its files can't be copied, it ends at once.
 pub fn Chains.start(edit self, at: Size, preview: Preview, source: Store) -> Ended? {
+  // No command runs until all of its files have been copied, from the one revision that names its
+  // workspace.
+  claim before Chains.start_step(_, position, chain) {
+    position == at
+      and chain.preview == preview
+      and chain.revision == source.design.revision
+      and any Store.copy_files(from, copied, to) returned _ {
+        identical(from.design, source.design) and copied == preview and to == chain.design_folder()
+      }
+  }
+
+  claim Store.copy_files.calls.size == 1
+  claim never uses files except [Store.copy_files, Chains.start_step]
+  claim never uses programs except [Chains.start_step]
+
   var chain = Chain { preview, revision: source.design.revision, step_began: Clock.monotonic() }
-  source.copy_files(preview, "work/{chain.workspace()}/design") catch e {
+  source.copy_files(preview, chain.design_folder()) catch e {
     return Ended { at, chain, ending: :failed("its files couldn't be copied: {e}\n") }
   }
 

@@ -43,8 +43,31 @@ fn load(folder: io.Folder) -> Design {
 
 // Makes the next revision in memory, and returns the files that it changed.
 pub fn Store.revise(edit self, take change: Edit) -> List<DesignPath> {
+  claim @design.revision == old @design.revision + 1
+  claim every path: DesignPath {
+    @design.files.get(path) == match (old change).get(path) {
+      some(some(contents)) => some(design.digest_of(contents))
+      some(none) => none
+      none => (old @design.files).get(path)
+    }
+  }
+
+  claim every path: DesignPath {
+    result.has(path) == (@design.files.get(path) != (old @design.files).get(path))
+  }
+
   var digests = Map<DesignPath, Digest?>()
+  spec var count = 0
   for path, contents in take change {
+    invariant every done, digest in digests {
+      (old change).get(done) is some(written)
+        and digest == written.map(bytes => design.digest_of(bytes))
+    }
+
+    invariant every at in 0..count { digests.has((old change).entry_list()[at].key) }
+
+    spec count += 1
+
     digests[path] = if take contents is some(bytes) { @keep(bytes) } else { none }
   }
 
@@ -85,6 +108,26 @@ pub fn Store.save(edit self) {
 // the latest revision, and they aren't links, so nothing that a chain does to them reaches another.
 pub fn Store.copy_files(self, preview: Preview, to: Str) {
   require @saved == @design.revision
+
+  // It copies only files that the preview reads, each with this revision's contents.
+  claim before io.Folder.copy_file(_, from, target, _) {
+    any path, digest in @design.files {
+      preview.depends_on(path) and from == "files/{digest}" and target == "{to}/{path}"
+    }
+  }
+
+  // It fails unless it has copied them all.
+  claim if succeeds {
+    every path, digest in @design.files {
+      if preview.depends_on(path) {
+        any io.Folder.copy_file(_, from, target, _) returned _ {
+          from == "files/{digest}" and target == "{to}/{path}"
+        }
+      }
+    }
+  }
+
+  claim never uses files except [io.Folder.make_folders, io.Folder.copy_file]
 
   @folder.make_folders(to, durable: false)
   for path, digest in @design.files_for(preview) {
