@@ -17,6 +17,7 @@ pub type Store {
   stored: Set<Digest>,
   unsaved: Map<Digest, List<u8>> = Map(),
 }
+  claim every digest, contents in @unsaved { digest == design.digest_of(contents) }
 
 pub data Damaged { file: Text, cause: json.Error }
 
@@ -83,6 +84,13 @@ fn Store.keep(edit self, take contents: List<u8>) -> Digest {
 // Saves the latest revision. Those since the last save are skipped, so a burst of edits costs one
 // save. Whenever the power fails, design.json refers only to contents that are whole.
 pub fn Store.save(edit self) {
+  claim identical(@design, old @design) and if succeeds { @saved == @design.revision }
+
+  // Contents are only ever stored under their own digest, so a chain can't be given another's.
+  claim before io.Folder.save(_, name, contents, _) {
+    name == "design.json" or name == "files/{design.digest_of(contents)}"
+  }
+
   if @saved == @design.revision { return }
   needed = Set.of(@design.files.values())
   var written = List<Text>()
