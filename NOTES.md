@@ -7,7 +7,8 @@ SPEC.md is a brief, so these were decided here.
   revision that it was built from, and counts as up to date, since its files haven't changed.
 - **May the selected screen hold up the others for as long as it's edited?** No. It goes first, but
   once it has finished a screenful of chains while another screen's preview waited past the stale
-  limit, one such preview gets a turn.
+  limit, one such preview gets a turn. The count starts again whenever a chain starts while none is
+  waiting like that.
 - **Does selecting a screen cancel other screens' chains?** No. Only outdated chains are canceled,
   so the selected screen may have to wait for one chain to end.
 - **Does an edit hold its contents, or only name a file?** It holds them. A file that's read later

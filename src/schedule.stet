@@ -12,7 +12,7 @@ pub type Schedule {
   pub readonly latest: Revision = 0,
   pub readonly selected: Size? = none,
   // How many chains have finished ahead of an overdue preview that had waited longer, since a
-  // screen that isn't selected last had a turn.
+  // screen that isn't selected last had a turn or had no need of one.
   pub readonly passed_over: Int = 0,
 }
   // No more chains run than the limit allows, counting those that are being stopped.
@@ -75,7 +75,7 @@ pub fn Schedule.start_next(edit self, now: MonotonicTime) -> Size? {
 
   if @previews.count(preview => preview.is_running()) >= @limits.jobs { return none }
   at = try @choose(now)
-  if not @is_selected(at) { @passed_over = 0 }
+  if not @is_selected(at) or not @is_holding_up_others(now) { @passed_over = 0 }
   @previews[at].start(@latest)
   at
 }
@@ -92,6 +92,19 @@ fn Schedule.choose(self, now: MonotonicTime) -> Size? {
   selected = @stalest_waiting(:selected) else return @stalest_waiting(:all)
   if @passed_over >= @per_screen and @overtaken_by(selected, now) is some(at) { return at }
   selected
+}
+
+// Says whether an overdue preview of a screen that isn't selected is waiting.
+fn Schedule.is_holding_up_others(self, now: MonotonicTime) -> Bool {
+  for at, preview in @previews {
+    if preview.is_waiting()
+        and preview.is_overdue(@limits.max_stale, now)
+        and not @is_selected(at) {
+      return true
+    }
+  }
+
+  false
 }
 
 // Finds an overdue preview that has waited longer than this one.

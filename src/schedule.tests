@@ -44,6 +44,65 @@ test "constant editing of the selected screen leaves turns for overdue previews"
   expect order.map(at => at / 2) == [2, 2, 2, 2, 2, 2, 2, 0, 2, 2, 0, 2, 2]
 }
 
+// Builds previews that each take longer than the stale limit, with this edit during each of them.
+fn Schedule.build_slowly(
+  edit self,
+  count: Int,
+  affected: [Size],
+  edit now: MonotonicTime,
+) -> List<Size> {
+  var order = List<Size>()
+  for _ in 0..count {
+    at = @start_next(now) else panic("a preview is waiting")
+    @revise(@latest + 1, affected, now + 1s)
+    now += max_stale + 2s
+    _ = @finish(at, now)
+    order.push(at)
+  }
+
+  order
+}
+
+test "a turn that was owed to a screen isn't kept for another once that one is selected" {
+  var now = Clock.monotonic()
+  var schedule = Schedule.new(3, 2, Limits { jobs: 1, max_stale })
+  schedule.select(0)
+  schedule.revise(1, [0, 2], now)
+  expect schedule.build_slowly(3, [0], edit now) == [0, 0, 0]
+
+  // Preview 2 is owed the next turn. It gets one by being selected, and preview 0 is still behind.
+  schedule.select(1)
+  expect schedule.build_next(now) == 2
+  schedule.select(0)
+  expect schedule.build_next(now) == 0 and schedule.is_settled()
+
+  // An hour later, another screen has to wait for a screenful of chains, as preview 2 did.
+  now += 1h
+  schedule.revise(schedule.latest + 1, [0, 4], now)
+  expect schedule.build_slowly(4, [0], edit now) == [0, 0, 0, 4]
+}
+
+test "the selected screen's previews earn other screens no turn by overtaking each other" {
+  var now = Clock.monotonic()
+  var schedule = Schedule.new(3, 2, Limits { jobs: 2, max_stale })
+  schedule.select(0)
+  for _ in 0..3 {
+    schedule.revise(schedule.latest + 1, [0], now)
+    expect schedule.start_next(now) == 0
+    schedule.revise(schedule.latest + 1, [0], now + 1s)
+    schedule.revise(schedule.latest + 1, [1], now + 2s)
+    expect schedule.start_next(now + 2s) == 1
+
+    // Both end in one round, so preview 0 is waiting and overdue as preview 1 ends.
+    now += 1m
+    expect schedule.finish(0, now) is not none and schedule.finish(1, now) is not none
+    expect schedule.build_next(now) == 0
+  }
+
+  schedule.revise(schedule.latest + 1, [0, 4], now)
+  expect schedule.build_slowly(4, [0], edit now) == [0, 0, 0, 4]
+}
+
 type Screen = Int where 0 <= it <= 2
 type Jobs = Int where 1 <= it <= 4
 type Beat = edit_screen(Screen) | edit_all | select_and_edit(Screen)
