@@ -33,10 +33,23 @@ pub type Progress {
 pub fn Progress.new() -> Progress { Progress {} }
 
 pub fn Progress.is_up_to_date(self) -> Bool { @shown >= @wanted }
-pub fn Progress.is_running(self) -> Bool { @run is not none }
-pub fn Progress.is_waiting(self) -> Bool { not @is_up_to_date() and not @is_running() }
+
+// The schedule's claims are worded with these three, so each has a claim of its own.
+pub fn Progress.is_running(self) -> Bool {
+  claim result == (@run is not none)
+
+  @run is not none
+}
+
+pub fn Progress.is_waiting(self) -> Bool {
+  claim result == (@shown < @wanted and @run is none)
+
+  not @is_up_to_date() and not @is_running()
+}
 
 pub fn Progress.is_overdue(self, max_stale: Duration, now: MonotonicTime) -> Bool {
+  claim if @stale_since is some(since) { result != (now - since < max_stale) } else { not result }
+
   @stale_since is some(since) and now - since >= max_stale
 }
 
@@ -48,6 +61,7 @@ pub fn Progress.outdate(edit self, revision: Revision, now: MonotonicTime) {
   proved require revision > @newest()
   claim @wanted == revision and @shown == old @shown and not @is_up_to_date()
   claim @stale_since == ((old @stale_since) else now)
+  claim @run == (old @run).map(run => Run { ..run, outdated_at: run.outdated_at else now })
 
   @wanted = revision
   if @stale_since is none { @stale_since = now }
@@ -92,6 +106,9 @@ pub fn Progress.finish(edit self) -> Revision? {
   claim (old @run) is some(run)
     and result == if run.is_canceled { none } else { some(run.revision) }
   claim if result is some(revision) { @shown == revision > old @shown } else { @is_waiting() }
+
+  // What's shown now is stale from the first edit that it lacks.
+  claim if result is not none { @stale_since == (old @run)?.outdated_at }
 
   run = @run.take() else panic("a chain is running")
   if run.is_canceled { return none }

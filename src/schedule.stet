@@ -18,6 +18,8 @@ pub type Schedule {
   // No more chains run than the limit allows, counting those that are being stopped.
   claim @previews.count(preview => preview.is_running()) <= @limits.jobs
   claim every preview in @previews { preview.newest() <= @latest }
+  claim @passed_over >= 0
+  claim every method { @limits == old @limits and @per_screen == old @per_screen }
   // No preview ever goes back to an older revision.
   claim every method {
     @previews.size == (old @previews).size
@@ -27,12 +29,24 @@ pub type Schedule {
 pub type Count = Int where it >= 1
 
 pub fn Schedule.new(screens: Size, per_screen: Count, limits: Limits) -> Schedule {
+  claim result.limits == limits and result.per_screen == per_screen and result.passed_over == 0
+  claim result.previews.size == screens * per_screen
+
   Schedule { limits, per_screen, previews: List.filled(screens * per_screen, Progress.new()) }
 }
 
-pub fn Schedule.select(edit self, screen: Size) { @selected = screen }
+pub fn Schedule.select(edit self, screen: Size) {
+  claim @selected == screen and @passed_over == old @passed_over and @previews == old @previews
 
-pub fn Schedule.is_selected(self, at: Size) -> Bool { @selected == at / @per_screen }
+  @selected = screen
+}
+
+pub fn Schedule.is_selected(self, at: Size) -> Bool {
+  claim result
+    == (@selected is some(screen) and screen * @per_screen <= at < (screen + 1) * @per_screen)
+
+  @selected == at / @per_screen
+}
 
 pub fn Schedule.is_settled(self) -> Bool {
   claim result == every preview in @previews { preview.shown >= preview.wanted }
@@ -43,7 +57,7 @@ pub fn Schedule.is_settled(self) -> Bool {
 // Notes a new revision, and the positions of the previews that it affects.
 pub fn Schedule.revise(edit self, revision: Revision, affected: [Size], now: MonotonicTime) {
   require revision > @latest
-  claim @latest == revision
+  claim @latest == revision and @selected == old @selected and @passed_over == old @passed_over
   claim every at in 0..@previews.size {
     if affected.has(at) {
       @previews[at].wanted == revision and not @previews[at].is_up_to_date()
@@ -73,6 +87,26 @@ pub fn Schedule.start_next(edit self, now: MonotonicTime) -> Size? {
     (old @previews)[at].is_overdue(@limits.max_stale, now) and old @passed_over >= @per_screen
   }
 
+  // The selected screen's stalest preview goes next, unless it has none waiting or it owes a turn.
+  // Then it's the stalest of all.
+  claim if result is some(at) {
+    if (old self).has_waiting(:selected) and not (old self).owes_a_turn(now) {
+      (old self).is_stalest(at, :selected)
+    } else {
+      (old self).is_stalest(at, :all)
+    }
+  }
+
+  // The count starts again after another screen's turn, or if no other screen is held up.
+  claim if result is some(at) and not (@is_selected(at) and (old self).holds_up_others(now)) {
+    @passed_over == 0
+  } else {
+    @passed_over == old @passed_over
+  }
+
+  claim @selected == old @selected
+  claim every at in 0..@previews.size { result == at or @previews[at] == (old @previews)[at] }
+
   if @previews.count(preview => preview.is_running()) >= @limits.jobs { return none }
   at = try @choose(now)
   if not @is_selected(at) or not @is_holding_up_others(now) { @passed_over = 0 }
@@ -88,6 +122,43 @@ spec fn Schedule.has_waiting(self, among: Among) -> Bool {
   any at in 0..@previews.size { @previews[at].is_waiting() and @is_among(at, among) }
 }
 
+// Says that this preview is waiting, and that none that's waiting has been stale for longer.
+spec fn Schedule.is_stalest(self, at: Size, among: Among) -> Bool {
+  at < @previews.size
+    and @previews[at].is_waiting()
+    and @is_among(at, among)
+    and every other in 0..@previews.size {
+      if @previews[other].is_waiting() and @is_among(other, among) {
+        not is_staler(@previews[other], @previews[at])
+      }
+    }
+}
+
+spec fn is_staler(preview: Progress, than: Progress) -> Bool {
+  preview.stale_since is some(earlier) and than.stale_since is some(later) and earlier < later
+}
+
+spec fn Schedule.is_held_up(self, preview: Progress, now: MonotonicTime) -> Bool {
+  preview.is_waiting() and preview.is_overdue(@limits.max_stale, now)
+}
+
+spec fn Schedule.holds_up_others(self, now: MonotonicTime) -> Bool {
+  any at in 0..@previews.size { @is_held_up(@previews[at], now) and not @is_selected(at) }
+}
+
+spec fn Schedule.overtakes(self, at: Size, now: MonotonicTime) -> Bool {
+  at < @previews.size and any preview in @previews {
+    @is_held_up(preview, now) and is_staler(preview, @previews[at])
+  }
+}
+
+// The selected screen has had its screenful, and all that it has waiting would overtake again.
+spec fn Schedule.owes_a_turn(self, now: MonotonicTime) -> Bool {
+  @passed_over >= @per_screen and every at in 0..@previews.size {
+    if @previews[at].is_waiting() and @is_selected(at) { @overtakes(at, now) }
+  }
+}
+
 fn Schedule.choose(self, now: MonotonicTime) -> Size? {
   selected = @stalest_waiting(:selected) else return @stalest_waiting(:all)
   if @passed_over >= @per_screen and @overtaken_by(selected, now) is some(at) { return at }
@@ -96,6 +167,8 @@ fn Schedule.choose(self, now: MonotonicTime) -> Size? {
 
 // Says whether an overdue preview of a screen that isn't selected is waiting.
 fn Schedule.is_holding_up_others(self, now: MonotonicTime) -> Bool {
+  claim result == @holds_up_others(now)
+
   for at, preview in @previews {
     if preview.is_waiting()
         and preview.is_overdue(@limits.max_stale, now)
@@ -109,6 +182,9 @@ fn Schedule.is_holding_up_others(self, now: MonotonicTime) -> Bool {
 
 // Finds an overdue preview that has waited longer than this one.
 fn Schedule.overtaken_by(self, ahead: Size, now: MonotonicTime) -> Size? {
+  claim (result is not none) == @overtakes(ahead, now)
+  claim if result is some(at) { @is_stalest(at, :all) and @is_held_up(@previews[at], now) }
+
   at = try @stalest_waiting(:all)
   has_waited_longer = (try @previews[at].stale_since) < (try @previews[ahead].stale_since)
   if has_waited_longer and @previews[at].is_overdue(@limits.max_stale, now) { at } else { none }
@@ -116,12 +192,17 @@ fn Schedule.overtaken_by(self, ahead: Size, now: MonotonicTime) -> Size? {
 
 fn Schedule.stalest_waiting(self, among: Among) -> Size? {
   claim (result is not none) == @has_waiting(among)
-  claim if result is some(at) {
-    at < @previews.size and @previews[at].is_waiting() and @is_among(at, among)
-  }
+  claim if result is some(at) { @is_stalest(at, among) }
 
   var stalest: Size? = none, earliest = MonotonicTime.distant_future()
   for at, preview in @previews {
+    invariant if stalest is some(found) { found < at and @previews[found].stale_since == earliest }
+    invariant every seen in 0..at {
+      if @previews[seen].is_waiting() and @is_among(seen, among) {
+        stalest is not none and @previews[seen].stale_since is some(since) and earliest <= since
+      }
+    }
+
     if preview.is_running() or not @is_among(at, among) { continue }
     since = preview.stale_since else continue
     if stalest is none or since < earliest {
@@ -146,6 +227,7 @@ pub fn Schedule.cancel_if_wasteful(
       and run.revision < @previews[at].wanted
       and not is_nearly_done
       and not @previews[at].is_overdue(@limits.max_stale, now))
+  claim @selected == old @selected and @passed_over == old @passed_over
 
   @previews[at].cancel_if_wasteful(is_nearly_done, @limits.max_stale, now)
 }
@@ -156,6 +238,11 @@ pub fn Schedule.finish(edit self, at: Size, now: MonotonicTime) -> Revision? {
   claim if result is some(revision) {
     revision == (old @previews)[at].run?.revision and revision > (old @previews)[at].shown
   }
+
+  // The count goes up by one for each result that has overtaken an overdue preview.
+  claim @passed_over
+    == old @passed_over + if result is not none and (old self).overtakes(at, now) { 1 } else { 0 }
+  claim @selected == old @selected
 
   // This doesn't ask which screen is selected, since the selection may have moved on by now.
   has_overtaken = @overtaken_by(at, now) is not none
