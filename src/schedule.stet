@@ -1,6 +1,8 @@
 // Decides which preview is built next.
+part waiting
+
 import ./design { Revision }
-import ./progress { Progress }
+import ./progress { Progress, Run }
 
 pub data Limits { jobs: Count, max_stale: Duration }
 
@@ -60,7 +62,13 @@ pub fn Schedule.revise(edit self, revision: Revision, affected: [Size], now: Mon
   claim @latest == revision and @selected == old @selected and @passed_over == old @passed_over
   claim every at in 0..@previews.size {
     if affected.has(at) {
-      @previews[at].wanted == revision and not @previews[at].is_up_to_date()
+      @previews[at].wanted == revision
+        and not @previews[at].is_up_to_date()
+        and @previews[at].stale_since == ((old @previews)[at].stale_since else now)
+        and @previews[at].run == (old @previews)[at].run.map(run => Run {
+          ..run,
+          outdated_at: run.outdated_at else now,
+        })
     } else {
       @previews[at] == (old @previews)[at]
     }

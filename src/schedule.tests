@@ -161,3 +161,18 @@ test "switching between two screens in step with their chains starves no screen"
   between: Beat = each(Beat.edit_all, Beat.edit_screen(0))
   expect_to_keep_up([:select_and_edit(0), between, :select_and_edit(1)], 1)
 }
+
+// The selected screen's first preview is built and edited again, once a second.
+fn busy_selection(from: MonotonicTime) -> List<(Event, MonotonicTime)> {
+  round: List<Event> = [:select(0), :start_next, :finish(0), :revise([0])]
+  List.filled_by(40, at => (round[at % 4], from + 1s * (at / 4)))
+}
+
+test "an overdue preview waits for a screenful of results that overtake it" {
+  now = Clock.monotonic()
+  var schedule = Schedule.new(3, 2, Limits { jobs: 1, max_stale })
+  schedule.revise(1, [4], now)
+  schedule.revise(2, [0], now + 1s)
+  expect schedule.results_ahead_of(4, now, busy_selection(now + max_stale)) == 2
+  expect schedule.previews[4].is_running()
+}

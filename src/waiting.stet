@@ -1,0 +1,111 @@
+// Proves that nobody waits forever. The program never calls what's here: each public function plays
+// a series of events on a real schedule, so its claim is about every such series.
+part of schedule
+
+// All that the event loop can tell a schedule, or ask of it.
+pub type Event =
+  | revise(affected: List<Size>)
+  | select(screen: Size)
+  | start_next
+  | cancel_if_wasteful(at: Size, is_nearly_done: Bool)
+  | finish(at: Size)
+
+type Effect = started(at: Size) | shown | other
+
+fn Schedule.apply(edit self, event: Event, now: MonotonicTime) -> Effect {
+  match event {
+    :revise(affected) => @revise(@latest + 1, affected, now)
+    :select(screen) => @select(screen)
+    :start_next => if @start_next(now) is some(at) { return :started(at) }
+    :cancel_if_wasteful(at, is_nearly_done) => _ = @cancel_if_wasteful(at, is_nearly_done, now)
+    :finish(at) => if @finish(at, now) is not none { return :shown }
+  }
+
+  :other
+}
+
+// However the designer edits and selects, only so many results are shown before a preview that's
+// past the stale limit gets its turn. This counts them.
+pub fn Schedule.results_ahead_of(
+  edit self,
+  overdue: Size,
+  since: MonotonicTime,
+  events: [(Event, MonotonicTime)],
+) -> Int {
+  proved require @has_waited(overdue, since)
+  proved require every (_, now) in events { now > since and now - since >= @limits.max_stale }
+  claim result <= (@previews.size + 1) * (@per_screen + @limits.jobs + 2)
+
+  spec most = @results_left(since)
+  prove most <= (@previews.size + 1) * (@per_screen + @limits.jobs + 2)
+  var results = 0
+  for (event, now) in events {
+    invariant @has_waited(overdue, since) and results + @results_left(since) <= most
+    invariant @limits == old @limits
+      and @per_screen == old @per_screen
+      and @previews.size == (old @previews).size
+
+    spec before = self
+    spec round = @per_screen + @limits.jobs
+    effect = @apply(event, now)
+    if effect == :started(overdue) { break }
+    if effect is :shown { results += 1 }
+    prove if event is :revise(_) {
+      every at in 0..@previews.size {
+        turn_cost(@previews[at], since, round) == turn_cost(before.previews[at], since, round)
+      }
+    }
+
+    prove if event is :revise(_) {
+      every at in 0..@previews.size {
+        @previews[at].is_running() == before.previews[at].is_running()
+      }
+    }
+
+    prove if event is :revise(_) { @results_left(since) <= before.results_left(since) }
+    prove if effect is :started(at) and not is_by(before.previews[at].stale_since, since) {
+      @passed_over == before.passed_over and @passed_over < @per_screen
+    }
+
+    prove @results_left(since) + (if effect is :shown { 1 } else { 0 })
+        <= before.results_left(since) by {
+      cases event
+    }
+  }
+
+  results
+}
+
+spec fn Schedule.has_waited(self, at: Size, since: MonotonicTime) -> Bool {
+  at < @previews.size and @previews[at].is_waiting() and @previews[at].stale_since == since
+}
+
+// The most results that can still come before a preview that has been stale since this time. No
+// event raises it, and each result lowers it.
+spec fn Schedule.results_left(self, since: MonotonicTime) -> Int {
+  round = @per_screen + @limits.jobs
+  @previews.sum(preview => turn_cost(preview, since, round)) + @overtakes_left()
+}
+
+// Fresher previews may start until the count is full. After that, only those that are running can
+// still overtake.
+spec fn Schedule.overtakes_left(self) -> Int {
+  if @passed_over < @per_screen {
+    @per_screen - @passed_over + @limits.jobs
+  } else {
+    @previews.count(preview => preview.is_running())
+  }
+}
+
+// A preview that's at least as stale may take a turn. That has a result of its own, and starts the
+// count again, which lets in a `round` of fresher ones. A running one may need another turn after.
+spec fn turn_cost(preview: Progress, since: MonotonicTime, round: Int) -> Int {
+  is_as_stale = is_by(preview.stale_since, since)
+  run = preview.run else return if is_as_stale { round + 1 } else { 0 }
+  if is_by(run.outdated_at, since) or (is_as_stale and run.is_canceled) { return round + 2 }
+  if is_as_stale { 1 } else { 0 }
+}
+
+spec fn is_by(time: MonotonicTime?, limit: MonotonicTime) -> Bool {
+  time is some(known) and known <= limit
+}
