@@ -86,6 +86,9 @@ pub fn Schedule.start_next(edit self, now: MonotonicTime) -> Size? {
   claim (result is not none)
     == ((old @previews).count(preview => preview.is_running()) < @limits.jobs
       and (old @previews).any(preview => preview.is_waiting()))
+
+  // So if no chain runs afterward, every preview has caught up.
+  claim if not @previews.any(preview => preview.is_running()) { @is_settled() }
   claim if result is some(at) {
     (old @previews)[at].is_waiting() and @previews[at].run?.revision == @latest
   }

@@ -176,3 +176,22 @@ test "an overdue preview waits for a screenful of results that overtake it" {
   expect schedule.results_ahead_of(4, now, busy_selection(now + max_stale)) == 2
   expect schedule.previews[4].is_running()
 }
+
+test "the selected screen gives up one turn after a screenful of results" {
+  now = Clock.monotonic()
+  var schedule = Schedule.new(3, 2, Limits { jobs: 1, max_stale })
+  schedule.revise(1, [4], now)
+  schedule.revise(2, [0], now + 1s)
+  expect schedule.turns_given_up(busy_selection(now + max_stale)[..10]) == (1, 2)
+}
+
+test "after the last edit, a canceled preview is started just once more" {
+  now = Clock.monotonic()
+  var schedule = Schedule.new(3, 2, Limits { jobs: 1, max_stale })
+  schedule.revise(1, [0], now)
+  expect schedule.start_next(now) == 0
+  schedule.revise(2, [0], now)
+  round: List<Event> = [:cancel_if_wasteful(0, false), :finish(0), :start_next]
+  expect schedule.starts_after_last_edit((round + round).map(event => (event, now))) == 1
+  expect schedule.is_settled()
+}

@@ -24,6 +24,50 @@ fn Schedule.apply(edit self, event: Event, now: MonotonicTime) -> Effect {
   :other
 }
 
+// Once the edits stop, a preview that's behind is started just once more, and no other is. This
+// counts the starts. start_next claims that they aren't put off while there's room.
+pub fn Schedule.starts_after_last_edit(edit self, events: [(Event, MonotonicTime)]) -> Int {
+  proved require every (event, _) in events { event is not :revise(_) }
+  claim result + @previews.count(preview => lacks_a_chain(preview))
+    == (old @previews).count(preview => lacks_a_chain(preview))
+
+  var starts = 0
+  for (event, now) in events {
+    invariant starts + @previews.count(preview => lacks_a_chain(preview))
+      == (old @previews).count(preview => lacks_a_chain(preview))
+
+    if @apply(event, now) is :started(_) { starts += 1 }
+  }
+
+  starts
+}
+
+// Says that the preview is behind, and that no chain is building a revision that's new enough.
+spec fn lacks_a_chain(preview: Progress) -> Bool {
+  max(preview.shown, preview.run?.revision else 0) < preview.wanted
+}
+
+// The selected screen gives up at most one turn for each screenful of results. This counts the
+// turns that it gives up, and the results.
+pub fn Schedule.turns_given_up(edit self, events: [(Event, MonotonicTime)]) -> (Int, Int) {
+  claim result.0 * @per_screen <= old @passed_over + result.1
+
+  var turns = 0, results = 0
+  for (event, now) in events {
+    invariant @per_screen == old @per_screen
+    invariant turns * @per_screen + @passed_over <= old @passed_over + results
+
+    was_waiting = @stalest_waiting(:selected) is not none
+    match @apply(event, now) {
+      :started(at) => if was_waiting and not @is_selected(at) { turns += 1 }
+      :shown => results += 1
+      :other => {}
+    }
+  }
+
+  (turns, results)
+}
+
 // However the designer edits and selects, only so many results are shown before a preview that's
 // past the stale limit gets its turn. This counts them.
 pub fn Schedule.results_ahead_of(
