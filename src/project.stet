@@ -68,14 +68,33 @@ fn fill_in(template: Str, screen: Str, language: Str, size: Str) -> Text {
 
 pub fn parse(text: [u8]) -> Project { json.decode_strict<Project>(text) }
 
+pub fn Project.per_screen(self) -> Int { @languages.size * @sizes.size }
+
 // Lists the previews screen by screen. Other modules know a preview by its position in this list.
 pub fn Project.previews(self) -> List<Preview> {
+  claim result.size == @screens.size * @per_screen()
+
+  // The schedule goes by this to tell which previews are the selected screen's.
+  claim every at, preview in result { preview.screen == @screens[at / @per_screen()] }
+
   var previews = List<Preview>()
-  for screen in @screens {
+  for position, screen in @screens {
+    invariant previews.size == position * @per_screen()
+    invariant every at, preview in previews { preview.screen == @screens[at / @per_screen()] }
+
+    spec earlier = previews
     var templates = copy @reads
     if @screen_reads.get(screen) is some(more) { templates.extend(more) }
-    for language in @languages {
-      for size in @sizes {
+    for row, language in @languages {
+      invariant previews.size == earlier.size + row * @sizes.size
+      invariant earlier.is_prefix_of(previews)
+        and every at in earlier.size..previews.size { previews[at].screen == screen }
+
+      for column, size in @sizes {
+        invariant previews.size == earlier.size + row * @sizes.size + column
+        invariant earlier.is_prefix_of(previews)
+          and every at in earlier.size..previews.size { previews[at].screen == screen }
+
         inputs = templates.map(template => fill_in(template, screen, language, size))
         previews.push(Preview { screen, language, size, inputs })
       }

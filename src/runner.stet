@@ -46,10 +46,13 @@ pub fn Runner.new(
   take commands: Chains,
   options: Options,
 ) -> Runner {
-  per_screen = plan.languages.size * plan.sizes.size
+  claim result.schedule.limits == options.limits
+  claim result.schedule.per_screen == result.plan.per_screen()
+    and result.previews.size == result.schedule.previews.size
+
   Runner {
     previews: plan.previews(),
-    schedule: Schedule.new(plan.screens.size, per_screen, options.limits),
+    schedule: Schedule.new(plan.screens.size, plan.per_screen(), options.limits),
     plan,
     store: design_store,
     gallery: previews_folder,
@@ -62,6 +65,10 @@ pub fn Runner.new(
 // Works until the input has ended and every preview has caught up, or until the task is canceled.
 // The first revision affects every preview, since the commands may have changed since the last run.
 pub fn Runner.run(edit self, take first_change: Edit) {
+  // Nothing gets around the claims of these two. Closing stops every chain.
+  claim never uses Chains.start except [Runner.start_chains]
+  claim never uses Chains.stop except [Runner.cancel_wasteful_chains]
+
   _ = @store.revise(first_change)
   @announce(List.filled_by(@previews.size, at => Size(at)))
   @store.save()
@@ -161,6 +168,8 @@ fn Runner.handle_input(edit self, input: Stdin.read) {
 }
 
 fn Runner.select(edit self, screen: Str) {
+  claim @schedule.selected is some(at) and @plan.screens[at] == screen
+
   at = @plan.screens.find_where(known => known == screen) else panic("parse checks the screen")
   @schedule.select(at)
   @report("selected {screen}")
@@ -168,12 +177,23 @@ fn Runner.select(edit self, screen: Str) {
 
 // Tells the schedule of the revision that the store has just made.
 fn Runner.announce(edit self, affected: [Size]) {
+  claim @schedule.latest == @store.design.revision
+
   revision = @store.design.revision
   @schedule.revise(revision, affected, Clock.monotonic())
   @report("revision {revision} affects {affected.size.with_noun("preview", "previews")}")
 }
 
 fn Runner.cancel_wasteful_chains(edit self) {
+  // It stops just the chains that the schedule cancels.
+  claim before Chains.stop(_, at) {
+    last Schedule.cancel_if_wasteful(_, asked, _, _) returned true and asked == at
+  }
+
+  claim after Schedule.cancel_if_wasteful(_, asked, _, _) returned true {
+    Chains.stop(at: asked) called
+  }
+
   now = Clock.monotonic()
   for at, chain in copy @chains.running {
     is_nearly_done = @pace.is_nearly_done(at, chain.timings.size, now - chain.step_began)
@@ -185,6 +205,19 @@ fn Runner.cancel_wasteful_chains(edit self) {
 }
 
 fn Runner.start_chains(edit self) {
+  // It starts just the chains that the schedule picks, each once, until it picks no more.
+  claim before Chains.start(_, at, preview, _) {
+    last Schedule.start_next returned some(picked)
+      and picked == at
+      and preview == (old @previews)[at]
+      and Chains.start.calls.size + 1 == Schedule.start_next.calls.size
+  }
+
+  claim if succeeds {
+    last Schedule.start_next returned none
+      and Chains.start.calls.size + 1 == Schedule.start_next.calls.size
+  }
+
   while @schedule.start_next(Clock.monotonic()) is some(at) {
     @report("started {@previews[at].name()} {@schedule.latest}")
     if @chains.start(at, @previews[at], @store) is some(ended) { @finish(ended) }
