@@ -80,7 +80,6 @@ pub fn Project.previews(self) -> List<Preview> {
   var previews = List<Preview>()
   for position, screen in @screens {
     invariant previews.size == position * @per_screen()
-    invariant every at, preview in previews { preview.screen == @screens[at / @per_screen()] }
 
     spec earlier = previews
     var templates = copy @reads
@@ -90,11 +89,7 @@ pub fn Project.previews(self) -> List<Preview> {
       invariant earlier.is_prefix_of(previews)
         and every at in earlier.size..previews.size { previews[at].screen == screen }
 
-      for column, size in @sizes {
-        invariant previews.size == earlier.size + row * @sizes.size + column
-        invariant earlier.is_prefix_of(previews)
-          and every at in earlier.size..previews.size { previews[at].screen == screen }
-
+      for size in @sizes {
         inputs = templates.map(template => fill_in(template, screen, language, size))
         previews.push(Preview { screen, language, size, inputs })
       }

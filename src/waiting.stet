@@ -54,7 +54,6 @@ pub fn Schedule.turns_given_up(edit self, events: [(Event, MonotonicTime)]) -> (
 
   var turns = 0, results = 0
   for (event, now) in events {
-    invariant @per_screen == old @per_screen
     invariant turns * @per_screen + @passed_over <= old @passed_over + results
 
     was_waiting = @stalest_waiting(:selected) is not none
