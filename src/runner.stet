@@ -38,6 +38,10 @@ pub type Runner {
   is_page_behind: Bool = false,
   page_written: MonotonicTime = MonotonicTime.distant_past(),
 }
+  // The schedule only knows positions, and the screen that it takes each one for is the right one.
+  claim @previews.size == @schedule.previews.size and every at, preview in @previews {
+    @plan.screens.get(at / @schedule.per_screen) == preview.screen
+  }
 
 pub fn Runner.new(
   take plan: Project,
@@ -47,8 +51,6 @@ pub fn Runner.new(
   options: Options,
 ) -> Runner {
   claim result.schedule.limits == options.limits
-  claim result.schedule.per_screen == result.plan.per_screen()
-    and result.previews.size == result.schedule.previews.size
 
   Runner {
     previews: plan.previews(),
@@ -65,7 +67,7 @@ pub fn Runner.new(
 // Works until the input has ended and every preview has caught up, or until the task is canceled.
 // The first revision affects every preview, since the commands may have changed since the last run.
 pub fn Runner.run(edit self, take first_change: Edit) {
-  // Nothing gets around the claims of these two. Closing stops every chain.
+  // Until the end, chains are only started and stopped where claims tie that to the schedule.
   claim never uses Chains.start except [Runner.start_chains]
   claim never uses Chains.stop except [Runner.cancel_wasteful_chains]
 

@@ -93,6 +93,8 @@ pub fn Schedule.results_ahead_of(
     effect = @apply(event, now)
     if effect == :started(overdue) { break }
     if effect is :shown { results += 1 }
+
+    // An edit comes after `since`, so it puts nothing ahead of this preview.
     prove if event is :revise(_) {
       every at in 0..@previews.size {
         turn_cost(@previews[at], since, round) == turn_cost(before.previews[at], since, round)
@@ -106,6 +108,8 @@ pub fn Schedule.results_ahead_of(
     }
 
     prove if event is :revise(_) { @results_left(since) <= before.results_left(since) }
+
+    // A fresher preview only starts while the count isn't full, and doesn't reset it.
     prove if effect is :started(at) and not is_by(before.previews[at].stale_since, since) {
       @passed_over == before.passed_over and @passed_over < @per_screen
     }
