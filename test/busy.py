@@ -50,6 +50,27 @@ def test_large_picture():
     assert picture("picture") == "\0" * 10_000_000
 
 
+def test_every_pipe():
+    """No pipe falls behind, whatever goes through it, and whether or not the others are full."""
+    small_edits = [{"write": {"notes": str(at).ljust(500)}} for at in range(10_000)]
+    one_edit = [{"write": {"notes": "x" * 5_000_000}}]
+    flood = "head -c 5000000 /dev/zero"
+    small_writes = "dd if=/dev/zero bs=500 count=10000"
+    loads = {
+        "small-edits": (small_edits, "true"),
+        "one-edit": (one_edit, "true"),
+        "first-step": ([], flood),
+        "small-writes": ([], small_writes),
+        "messages": ([], f"{flood} >&2"),
+        "all": (small_edits + one_edit, f"{flood} >&2 & {small_writes}; wait"),
+    }
+    for name, (edits, step) in loads.items():
+        edits = edits + [{"select": "s0"}]
+        log = run(name, 48, [f"test $PREVIEW_SCREEN != s0 || ({step})", "wc -c"], edits)
+        starts = max(starts_before(log, "selected "), starts_before(log, "built s0."))
+        assert starts <= 32, f"{starts} chains started while {name} waited in a pipe"
+
+
 os.makedirs("design/icons")
 for icon in range(ICONS):
     with open(f"design/icons/{icon}", "w") as icon_file:
@@ -57,3 +78,4 @@ for icon in range(ICONS):
 
 test_large_edits()
 test_large_picture()
+test_every_pipe()
