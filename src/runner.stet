@@ -22,6 +22,9 @@ const tick = 100ms
 // The page lists every preview, so it's written at most this often while they're changing.
 const page_interval = 250ms
 
+// However much is written to the pipes, a round goes on to its other work after this long.
+const max_reading_time = 250ms
+
 pub type Runner {
   plan: Project,
   previews: List<Preview>,
@@ -33,6 +36,8 @@ pub type Runner {
   lines: streams.LineReader,
   is_input_open: Bool = true,
   has_refused_a_line: Bool = false,
+  // How long the last round left the pipes unread.
+  busy_time: Duration = 0s,
   // The lines to print at the end of this round, by when all that they report has been saved.
   news: Text = "",
   is_page_behind: Bool = false,
@@ -97,23 +102,26 @@ fn Runner.keep_up(edit self) {
   // Each round begins with a wait, so that a selection that's already in the pipe counts from the
   // first chain on.
   while @is_input_open or not @schedule.is_settled() {
-    input = @wait()
+    is_idle = @schedule.is_settled() and not @gallery.has_lingering()
+    arrival = @wait(if is_idle { forever } else { tick })
     if tasks.is_canceled() { return }
 
     // A signal takes effect between rounds, so that the schedule and the gallery always agree.
-    tasks.uncanceled(forever, () => @play_round(input))
+    tasks.uncanceled(forever, () => @play_round(arrival))
     if @news.is_empty() { continue }
     io.write_stdout(replace(edit @news, "")) catch io.Error { reason: :canceled, .. } { return }
   }
 }
 
-fn Runner.play_round(edit self, input: Stdin.read) {
+fn Runner.play_round(edit self, take arrival: Arrival) {
   was_settled = @schedule.is_settled()
   previous = @schedule.latest
 
-  // Endings come before edits, so that a chain which has just finished isn't thrown away.
-  while @chains.advance() is some(ended) { @finish(ended) }
-  @handle_input(input)
+  endings = @read_pipes(arrival)
+  busy_since = Clock.monotonic()
+
+  // Endings come before cancels, so that a chain which has just finished isn't thrown away.
+  for ended in endings { @finish(ended) }
   @cancel_wasteful_chains()
 
   // A revision is saved before it's built, so that a restart can't go back behind what's shown.
@@ -125,17 +133,35 @@ fn Runner.play_round(edit self, input: Stdin.read) {
   }
 
   @refresh_page()
+  @busy_time = Clock.monotonic() - busy_since
 }
 
-fn Runner.wait(edit self) -> Stdin.read {
+// Takes in what the editor and the steps have written, and returns the chains that have ended.
+// A pipe holds little, so its writer may have been held up for all of the last round. To let it
+// catch up, this reads for as long again, unless the pipes go quiet for a tenth of that time.
+fn Runner.read_pipes(edit self, take first: Arrival) -> List<Ended> {
+  reading_time = min(@busy_time, max_reading_time)
+  deadline = Clock.monotonic() + reading_time
+  var arrival = first, endings = List<Ended>()
+  loop {
+    while @chains.advance() is some(ended) { endings.push(ended) }
+    @handle_input(arrival.input)
+    if arrival.is_quiet or Clock.monotonic() >= deadline { return endings }
+    arrival = @wait(reading_time / 10)
+  }
+}
+
+// How a wait ended. What the steps wrote is kept by `chains`.
+data Arrival { input: Stdin.read, is_quiet: Bool }
+
+fn Runner.wait(edit self, pause: Duration) -> Arrival {
   is_input_open = @is_input_open
-  pause = if @schedule.is_settled() and not @gallery.has_lingering() { forever } else { tick }
-  (_, input, _) = tasks.race(
+  (_, input, sleep) = tasks.race(
     () => @chains.wait(),
     () => if is_input_open { Stdin.read(64 << 10) } else { wait_until_canceled() },
     () => tasks.sleep(pause),
   )
-  input
+  Arrival { input, is_quiet: sleep is :woke }
 }
 
 fn wait_until_canceled() -> Stdin.read {

@@ -71,6 +71,15 @@ def test_every_pipe():
         assert starts <= 32, f"{starts} chains started while {name} waited in a pipe"
 
 
+def test_endless_messages():
+    """The first preview's step writes without a break until the last one's has run."""
+    step = """case $PREVIEW_SCREEN in
+      s0) yes >&2 & until test -e "$PREVIEW_PROJECT/last"; do sleep 0.05; done ;;
+      s11) touch "$PREVIEW_PROJECT/last" ;;
+    esac"""
+    assert "built s0.en.small 1" in run("endless", 12, [step], [])
+
+
 os.makedirs("design/icons")
 for icon in range(ICONS):
     with open(f"design/icons/{icon}", "w") as icon_file:
@@ -79,3 +88,4 @@ for icon in range(ICONS):
 test_large_edits()
 test_large_picture()
 test_every_pipe()
+test_endless_messages()
