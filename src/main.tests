@@ -5,6 +5,7 @@ import server/scenarios {
 }
 import system
 import tasks
+import ./design
 
 const project_file = `
   {
@@ -362,5 +363,21 @@ test "after a crash, a power cut or a bad disk, no preview goes back" with scena
       expect (revision_of(name) else 0) > before[at]
       expect picture(name) == history.picture_at(name, if is_kept { 3 } else { 1 })
     }
+  })
+}
+
+test "a saved file that was cut short isn't shown, and an import mends it" with scenarios {
+  with_design(() => {
+    write_file("design/screens/offer", "APR 19.9%")
+    expect run_command(command).exit_code == 0
+    write_file("out/.keepup/files/{design.digest_of("APR 19.9%")}", "APR 1")
+
+    expect run_command("project.json out").exit_code == 1
+    expect read_shown("offer.en.small/error.txt")
+      == "its files couldn't be copied: the saved copy of screens/offer is damaged\n"
+    expect picture("apply.en") == "[en][Apply][blue]"
+
+    expect run_command(command).exit_code == 0
+    expect picture("offer.en") == "[en][APR 19.9%][blue]"
   })
 }
