@@ -118,9 +118,9 @@ pub fn Store.copy_files(self, preview: Preview, to: Str) {
   require @saved == @design.revision
 
   // It copies only files that the preview reads, each with this revision's contents.
-  claim before io.Folder.copy_file(_, from, target, _) {
+  claim before io.Folder.save(_, target, contents, _) {
     any path, digest in @design.files {
-      preview.depends_on(path) and from == "files/{digest}" and target == "{to}/{path}"
+      preview.depends_on(path) and design.digest_of(contents) == digest and target == "{to}/{path}"
     }
   }
 
@@ -128,14 +128,14 @@ pub fn Store.copy_files(self, preview: Preview, to: Str) {
   claim if succeeds {
     every path, digest in @design.files {
       if preview.depends_on(path) {
-        any io.Folder.copy_file(_, from, target, _) returned _ {
-          from == "files/{digest}" and target == "{to}/{path}"
+        any io.Folder.save(_, target, contents, _) returned _ {
+          design.digest_of(contents) == digest and target == "{to}/{path}"
         }
       }
     }
   }
 
-  claim never uses files except [io.Folder.make_folders, io.Folder.copy_file]
+  claim never uses files except [files.read, io.Folder.make_folders, io.Folder.save]
 
   @folder.make_folders(to, durable: false)
   for path, digest in @design.files_for(preview) {

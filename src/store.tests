@@ -89,3 +89,21 @@ test "an import of a file that's too deep is refused" {
   source = io.Folder.open_to_read("source")
   expect open().replacement(source) fails io.Error { reason: :invalid, .. }
 }
+
+test "whatever becomes of a saved file, a chain gets no other contents, and an edit mends it" (
+  damaged: List<u8>?,
+  is_restarted: Bool,
+) {
+  var store = open()
+  _ = store.revise(writing([("a", "right")]))
+  store.save()
+  file: Path = "state/files/{design.digest_of("right")}"
+  if damaged is some(contents) { io.save(file, contents) } else { io.remove(file) }
+  if is_restarted { store = open() }
+  given = some(store.given()) catch _ { none }
+  expect given == if damaged?.utf8() == "right" { some("a=right") } else { none }
+
+  _ = store.revise(writing([(each("a", "b"), "right")]))
+  store.save()
+  expect store.given() == "a=right"
+}
