@@ -28,6 +28,8 @@ SPEC.md is a brief, so these were decided here.
 - Each start is a new revision that rebuilds every preview, since the commands may have changed.
 - `--import` discards earlier edits that the imported folder doesn't have. It skips hidden files,
   keeps no permissions, and refuses links and special files.
+- If the saved copy of a file is damaged or missing, the previews that read it show an error.
+  `--import` mends it, and so does writing the file again and restarting.
 - A line that's refused changes nothing, makes no revision, and is reported on standard error.
 - An edit that leaves a file as it was makes a revision, but affects no preview.
 - A path in the design has at most 64 names, since a far deeper one would stall every preview.

@@ -25,6 +25,12 @@ pub Damaged is Shown {
   fn text(self) -> LogLine { "{@file} is damaged: {@cause}" }
 }
 
+pub data DamagedCopy { path: DesignPath }
+
+pub DamagedCopy is Shown {
+  fn text(self) -> LogLine { "the saved copy of {@path} is damaged" }
+}
+
 // New revisions are numbered above `shown`, even if someone has removed design.json.
 pub fn Store.open(take folder: io.Folder, shown: Revision) -> Store {
   folder.make_folders("files")
@@ -77,8 +83,14 @@ pub fn Store.revise(edit self, take change: Edit) -> List<DesignPath> {
 
 fn Store.keep(edit self, take contents: List<u8>) -> Digest {
   digest = design.digest_of(contents)
-  if not @stored.has(digest) { @unsaved[digest] = contents }
+  @unsaved[digest] = contents
   digest
+}
+
+// Returns none if someone has removed or changed the stored file.
+fn Store.read_intact(self, digest: Digest) -> List<u8>? {
+  contents = @folder.read("files/{digest}") catch io.Error { reason: :missing, .. } { return none }
+  if design.digest_of(contents) == digest { contents } else { none }
 }
 
 // Saves the latest revision. Those since the last save are skipped, so a burst of edits costs one
@@ -96,6 +108,7 @@ pub fn Store.save(edit self) {
   var written = List<Text>()
   for digest, contents in @unsaved {
     if not needed.has(digest) { continue }
+    if @stored.has(digest) and @read_intact(digest) is not none { continue }
     @folder.save("files/{digest}", contents, durable: false)
     written.push("files/{digest}")
   }
@@ -138,12 +151,21 @@ pub fn Store.copy_files(self, preview: Preview, to: Str) {
   claim never uses files except [files.read, io.Folder.make_folders, io.Folder.save]
 
   @folder.make_folders(to, durable: false)
-  for path, digest in @design.files_for(preview) {
+  given = @design.files_for(preview).entry_list()
+  for at, entry in given {
+    invariant every done in given[..at] {
+      any io.Folder.save(_, target, written, _) returned _ {
+        design.digest_of(written) == done.value and target == "{to}/{done.key}"
+      }
+    }
+
+    MapEntry { key: path, value: digest } = entry
     if path.cut_last('/') is (parent, some(_)) {
       @folder.make_folders("{to}/{parent}", durable: false)
     }
 
-    @folder.copy_file("files/{digest}", "{to}/{path}", durable: false)
+    contents = @read_intact(digest) else fail DamagedCopy { path }
+    @folder.save("{to}/{path}", contents, durable: false)
   }
 }
 
