@@ -20,7 +20,8 @@ const project_file = `
   }
   `
 
-// A chain takes four seconds. Each step reads its file late, and adds it to what it was given.
+// A chain takes four seconds. Each step reads its file late, and adds it to what it was given. If
+// the file says "endless", the step never stops printing.
 fn shell() -> u8 {
   step = Env.args()[1]
   screen = Env.get("PREVIEW_SCREEN") else panic("it's set")
@@ -35,6 +36,10 @@ fn shell() -> u8 {
   text = io.read_text(file) catch _ { return io.report(3, "a file is missing") }
   given = io.read_stdin() catch _ { return 4 }
   io.write_stdout(concat([given, "[{text}]"])) catch _ { return 4 }
+  while text == "endless" {
+    io.write_stdout("more\n".repeat(1000)) catch _ { return 4 }
+  }
+
   0
 }
 
@@ -379,5 +384,20 @@ test "a saved file that was cut short isn't shown, and an import mends it" with 
 
     expect run_command(command).exit_code == 0
     expect picture("offer.en") == "[en][APR 19.9%][blue]"
+  })
+}
+
+fn expect_lost_output(name: Str) {
+  expect read_shown("{name}.small/error.txt") is some(message)
+    and message.starts_with("layout lost its output: ")
+}
+
+test "a step that never stops printing fails only its own preview" with scenarios {
+  with_design(() => {
+    main_host().edit_disk(disk => { disk.free_bytes = 100_000 })
+    result = run_command(command, input: writing("screens/apply", "endless"))
+    expect result.stderr == "" and result.exit_code == 1
+    expect_lost_output("apply.en")
+    expect picture("offer.de") == "[de][Offer][blue]"
   })
 }
