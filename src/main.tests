@@ -401,3 +401,29 @@ test "a step that never stops printing fails only its own preview" with scenario
     expect picture("offer.de") == "[de][Offer][blue]"
   })
 }
+
+type Room = Int where 100_000 <= it <= 300_000
+type Jobs = Int where 1 <= it <= 4
+
+test "whatever room there is, endless steps leave some for the edits and the other previews" (
+  room: Room,
+  jobs: Jobs,
+) with scenarios {
+  with_design(() => {
+    main_host().edit_disk(disk => { disk.free_bytes = room })
+    process = start_command("{command} --jobs {jobs}")
+    process.type_text(writing("screens/apply", "endless"))
+    has_failed = becomes_true(1m, () => {
+      process.type_text(writing("notes", "{Clock.now()}"))
+      reported(process.stdout(), "failed").size == 2
+    })
+
+    expect has_failed
+    for name in ["apply.en", "apply.de"] { expect_lost_output(name) }
+    process.type_text(writing("screens/apply", "Mended"))
+    process.close_input()
+    expect process.wait_for_exit(1m) == 0 and process.stderr() == ""
+    expect reported(process.stdout(), "failed").size == 2
+    expect picture("apply.de") == "[de][Mended][blue]"
+  })
+}
