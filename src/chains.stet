@@ -5,6 +5,7 @@
 import children
 import exec
 import io
+import system
 import ./design { Revision }
 import ./pace { Timings }
 import ./project { Preview }
@@ -144,10 +145,26 @@ pub fn Chains.advance(edit self) -> Ended? {
 // Returns false if the output can't be saved.
 fn Capture.add_output(edit self, bytes: [u8]) -> Bool {
   if @failure is none {
-    @output.add(bytes) catch e { @failure = e }
+    add_leaving_room(@output, bytes) catch e {
+      @failure = e
+
+      // Under a quota, the error may need this room. The file goes with its workspace in any case.
+      @output.resize(0) catch _ {}
+    }
   }
 
   @failure is none
+}
+
+// An output may take up to half of the room on the disk. So a step that never stops printing fails
+// while edits, errors and other previews can still be saved.
+fn add_leaving_room(output: io.File, bytes: [u8]) {
+  if Disk.free_space(output.handle) is :ok(free)
+      and output.size() + bytes.size > free - bytes.size {
+    fail output.error(:too_large)
+  }
+
+  output.add(bytes)
 }
 
 fn Capture.add_errors(edit self, bytes: [u8]) {

@@ -10,6 +10,7 @@ fn shell() -> FakeExec {
   fake.register("sh", Script { steps: [:stderr("no such word\n")], code: 3 }, ["broken"])
   fake.register("sh", Script { steps: [:sleep(24h)], ignores_signals: true }, ["stuck"])
   fake.register("sh", Script { steps: [:stderr("x".repeat(99_000) + "end")], code: 1 }, ["noisy"])
+  fake.register("sh", Script { steps: [:stdout("x".repeat(200_000))] }, ["large"])
   fake
 }
 
@@ -87,4 +88,20 @@ test "a long error keeps its end" {
   expect chains.start(0, preview, store_with([])) is none
   expect chains.run_to_end().ending
     == :failed("noisy failed with exit code 1\n{"x".repeat(max_error_bytes - 3)}end")
+}
+
+test "an output may take half of the room on the disk, and no more" {
+  (room, fits) = each((400_000, true), (399_999, false))
+  var chains = chains_of(["large"])
+  expect chains.start(0, preview, store_with([])) is none
+  Fs.free_bytes = room
+  expect (chains.run_to_end().ending is :succeeded(_)) == fits
+}
+
+test "an output that can't be saved gives its room back at once" {
+  var chains = chains_of(["large"])
+  expect chains.start(0, preview, store_with([])) is none
+  room = Fs.free_bytes
+  Fs.max_file_size = 150_000
+  expect chains.run_to_end().ending is :failed(_) and Fs.free_bytes == room
 }
