@@ -427,3 +427,15 @@ test "whatever room there is, endless steps leave some for the edits and the oth
     expect picture("apply.de") == "[de][Mended][blue]"
   })
 }
+
+test "a viewer that has just followed a link can read on after keepup exits" with scenarios {
+  with_design(() => {
+    process = start_settled()
+    process.type_text(writing("theme", "red"))
+    process.close_input()
+    pause(3s)
+    expect revision_of("apply.en") == 1
+    expect process.wait_for_exit(2s) == 0
+    expect read_shown("revisions/apply.en.small.1/preview.txt") == "[en][Apply][blue]"
+  })
+}
