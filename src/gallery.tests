@@ -1,4 +1,5 @@
 import system { Disks, FakeDisk }
+import tasks
 
 with Fs, Disk, Disks, FileInfo, FileControl = FakeDisk.new()
 
@@ -66,4 +67,31 @@ test "a power cut leaves a whole result with its own revision" (changes: u8, los
   expect revision == 2 or (revision == 1 and not is_shown)
   expect io.read_text("out/a/revision") == "{revision}\n"
   expect io.read_text("out/a/preview.svg") == "picture {revision}"
+}
+
+type Action = draw | restart | tidy | wait
+
+test "however often it restarts, a replaced result stays for five seconds, and not for good" (
+  actions: List<Action>,
+) {
+  var gallery = open(), replaced_at = Map<Revision, MonotonicTime>()
+  gallery.draw("a", 1)
+  for action in actions {
+    match action {
+      :draw => {
+        replaced_at[gallery.newest()] = Clock.monotonic()
+        gallery.draw("a", gallery.newest() + 1)
+      }
+      :restart => gallery = open()
+      :tidy => gallery.remove_replaced_before(Clock.monotonic() - linger)
+      :wait => _ = tasks.sleep(4s)
+    }
+
+    for revision, time in replaced_at {
+      age = Clock.monotonic() - time
+      is_there = io.exists("out/revisions/a.{revision}/preview.svg")
+      if age < 5s { expect is_there }
+      if age > 10s and action is :restart | :tidy { expect not is_there }
+    }
+  }
 }

@@ -248,7 +248,12 @@ table File | path: Str       | first: Str {
 }
 
 // A plain model: every revision of the design, and the last revision seen of each preview.
-data History { designs: List<Map<Text, Text>>, seen: Map<Text, Int> = Map() }
+data History {
+  designs: List<Map<Text, Text>>,
+  seen: Map<Text, Int> = Map(),
+  // When a preview's link last led to each of its revisions.
+  followed: Map<(Text, Int), MonotonicTime> = Map(),
+}
 
 fn History.new() -> History {
   History { designs: [Map.of(File.all, file => (Text(file.path), Text(file.first)))] }
@@ -272,7 +277,8 @@ fn History.picture_at(self, name: Str, revision: Int) -> Text {
   "[{files["words/{language}"]}][{files["screens/{screen}"]}][{files["theme"]}]"
 }
 
-// Expects that no preview has gone back, and that each shows just the revision that it says.
+// Expects that no preview has gone back, and that each shows just the revision that it says. What a
+// link has led to in the last five seconds has to be there still.
 fn History.look(edit self) {
   for name in all_previews {
     revision = revision_of(name) else 0
@@ -281,7 +287,14 @@ fn History.look(edit self) {
     @seen[name] = revision
     if revision > 0 and revision_of(name) == revision {
       expect shown == @picture_at(name, revision)
+      @followed[(name, revision)] = Clock.monotonic()
     }
+  }
+
+  for (name, revision), time in @followed {
+    if Clock.monotonic() - time >= 5s { continue }
+    expect read_shown("revisions/{name}.small.{revision}/preview.txt")
+      == @picture_at(name, revision)
   }
 }
 
