@@ -44,5 +44,6 @@ SPEC.md is a brief, so these were decided here.
 - A step that's canceled or too slow gets SIGTERM, and SIGKILL half a second later. Whatever a step
   leaves running is killed when it exits.
 - SIGINT, SIGTERM and SIGHUP stop the chains without showing errors, and keep the edits read so far.
+- A result that was replaced in a run's last five seconds stays in revisions/ until a later run.
 - A preview that leaves the project is removed from the preview folder at the next start.
 - A folder that holds other files isn't used as the preview folder, and only one keepup can use it.

@@ -27,7 +27,8 @@ const new_link = ".link"
 
 pub fn result_path(name: Str, revision: Revision) -> Text { "revisions/{name}.{revision}" }
 
-// Takes over what an earlier run showed of these previews, and removes any other results.
+// Takes over what an earlier run showed of these previews, and what it has only just replaced.
+// Removes any other results.
 pub fn Gallery.open(take folder: io.Folder, names: Set<Text>) -> Gallery {
   folder.make_folders("revisions")
   var gallery = Gallery { folder }
@@ -43,7 +44,7 @@ pub fn Gallery.open(take folder: io.Folder, names: Set<Text>) -> Gallery {
 
   // If the last run was killed before it synced a link, a power cut could bring back the old one.
   gallery.folder.sync()
-  gallery.remove_unlinked()
+  gallery.sort_out_results()
   gallery
 }
 
@@ -106,13 +107,22 @@ fn Gallery.publish(edit self, name: Str, take exhibit: Exhibit) {
   @folder.sync("revisions")
   @folder.remove(new_link, durable: false)
   file_details.make_symlink_below(@folder, new_link, path)
+  previous = @exhibit(name).map(shown => result_path(name, shown.revision))
+  if previous is some(replaced) { @mark_replaced(replaced) }
   @folder.rename(new_link, name)
 
-  if @exhibit(name) is some(previous) {
-    @replaced.push_back((result_path(name, previous.revision), Clock.monotonic()))
-  }
-
+  if previous is some(replaced) { @replaced.push_back((replaced, Clock.monotonic())) }
   @exhibits[name] = exhibit
+}
+
+// A result's modification time tells the next run when it was replaced.
+fn Gallery.mark_replaced(self, path: Str) {
+  now = system.FileTime.of(Clock.now())
+  file_details.set_metadata(@folder, path, modified: now) catch io.Error { reason: :missing, .. } {}
+}
+
+fn Gallery.was_just_replaced(self, path: Str) -> Bool {
+  @folder.stat(path) is some(stat) and Clock.now() - stat.modified.moment() < linger
 }
 
 pub fn Gallery.show_page(self, page: Html) { @folder.save("index.html", page.text()) }
@@ -126,10 +136,17 @@ pub fn Gallery.remove_replaced_before(edit self, time: MonotonicTime) {
   }
 }
 
-pub fn Gallery.remove_unlinked(self) {
-  linked = Set.of(@exhibits.map((name, exhibit) => result_path(name, exhibit.revision)))
-  for name in @folder.list_names("revisions") {
-    path = "revisions/{name}"
-    if not linked.has(path) { @folder.remove_tree(path, durable: false) }
+// Only a result that's older than the one shown may linger, since a newer one's name may be needed.
+fn Gallery.sort_out_results(edit self) {
+  for entry in @folder.list_names("revisions") {
+    path = "revisions/{entry}"
+    (name, number) = entry.cut_last('.')
+    shown = @revision_of(name)
+    match number?.to_int() {
+      some(revision) if revision == shown => {}
+      some(revision) if revision < shown and @was_just_replaced(path) =>
+        @replaced.push_back((path, Clock.monotonic()))
+      else => @folder.remove_tree(path, durable: false)
+    }
   }
 }

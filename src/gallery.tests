@@ -38,6 +38,7 @@ test "a restart keeps what's shown, apart from previews that left the project" {
   var gallery = open(["a", "b", "c"])
   for revision in 1..=2 { gallery.draw("a", revision) }
   gallery.show_error("b", 7, "no such word")
+  _ = tasks.sleep(linger)
   gallery.draw("c", 4)
 
   after = open()
@@ -46,6 +47,21 @@ test "a restart keeps what's shown, apart from previews that left the project" {
   expect after.newest() == 7
   expect io.list_names("out") == ["a", "b", "revisions"]
   expect io.list_names("out/revisions") == ["a.2", "b.7"]
+}
+
+test "a restart removes a result that was never shown, however new it is" {
+  var gallery = open()
+  gallery.draw("a", 1)
+  _ = gallery.prepare("a", 2)
+  expect not open().has_lingering() and io.list_names("out/revisions") == ["a.1"]
+}
+
+test "a result that someone removed can still be replaced" {
+  var gallery = open()
+  gallery.draw("a", 1)
+  io.remove_tree("out/revisions/a.1")
+  gallery.draw("a", 2)
+  expect io.read_text("out/a/preview.svg") == "picture 2"
 }
 
 test "a link to a result that someone removed is dropped" {

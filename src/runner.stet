@@ -88,7 +88,7 @@ pub fn Runner.run(edit self, take first_change: Edit) {
   as_cleanup(() => {
     @chains.close()
     @write_page(false)
-    @gallery.remove_unlinked()
+    @gallery.remove_replaced_before(Clock.monotonic() - gallery.linger)
   })
 }
 

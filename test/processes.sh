@@ -96,6 +96,9 @@ wait_for are_gone
 
 "$PROGRAM" project.json out --timeout 200ms < /dev/null > log || true
 grep -qx 'draw took longer than 200ms' out/a.en.s/error.txt
+
+# Once the earlier results have had their five seconds, a run leaves only the one that it replaces.
+sleep 5
 echo '{"write": {"mode": ""}, "write_base64": {"logo": "AP8="}}' | "$PROGRAM" project.json out > log
 printf '\000\377' | cmp - out/a.en.s/preview.png
-test "$(ls out/revisions)" = a.en.s.11
+test "$(cd out/revisions; echo *)" = 'a.en.s.11 a.en.s.9'

@@ -83,6 +83,12 @@ def test_large_project():
     program = start("large", screens, languages, ["s", "m", "l", "xl"], ["cat screens/*"])
     for at in range(20_000):
         send(program, write={f"screens/{screens[at % 50]}": str(at)})
+
+    # The results that were replaced go five seconds later.
+    while not read("large.log").endswith("settled at revision 20001\n"):
+        assert program.poll() is None
+        time.sleep(0.1)
+    time.sleep(5)
     program.stdin.close()
     assert program.wait() == 0
     for at, screen in enumerate(screens):
