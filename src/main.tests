@@ -452,3 +452,14 @@ test "a viewer that has just followed a link can read on after keepup exits" wit
     expect read_shown("revisions/apply.en.small.1/preview.txt") == "[en][Apply][blue]"
   })
 }
+
+test "a folder to import isn't changed, even if it's inside the preview folder" with scenarios {
+  source = each("out/.keepup/work/apply.en.small.1/design", "out/revisions/mine")
+  with_design(() => {
+    expect run_command(command).exit_code == 0
+    write_file("{source}/theme", "mine")
+    result = run_command("project.json out --import {source}")
+    expect scenarios.read_file("{source}/theme") == "mine"
+    expect result == refusal("the folder to import can't be inside the preview folder")
+  })
+}
