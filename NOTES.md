@@ -27,7 +27,8 @@ SPEC.md is a brief, so these were decided here.
 ## Other rules that a user would notice
 - Each start is a new revision that rebuilds every preview, since the commands may have changed.
 - `--import` discards earlier edits that the imported folder doesn't have. It skips hidden files,
-  keeps no permissions, and refuses links and special files.
+  keeps no permissions, and refuses links and special files. Neither that folder nor the preview
+  folder may be inside the other.
 - If the saved copy of a file is damaged or missing, the previews that read it show an error.
   `--import` mends it, and so does writing the file again and restarting.
 - A line that's refused changes nothing, makes no revision, and is reported on standard error.

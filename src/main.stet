@@ -67,6 +67,17 @@ fn claim_folder(folder: io.Folder) -> io.Lock {
   lock
 }
 
+// The folder to import is never changed, and anything in the preview folder may be.
+fn check_apart(previews: Path, source: Path) {
+  if io.is_within(previews, source) {
+    fail error.other("the preview folder can't be inside the folder to import")
+  }
+
+  if io.is_within(source, previews) {
+    fail error.other("the folder to import can't be inside the preview folder")
+  }
+}
+
 fn read_import(arguments: Arguments, saved: Store) -> Edit {
   source = arguments.source?.path() else return Map()
   saved.replacement(io.Folder.open_to_read(source))
@@ -75,9 +86,7 @@ fn read_import(arguments: Arguments, saved: Store) -> Edit {
 fn run(arguments: Arguments) -> u8 {
   plan = read_project(arguments.project.path())
   top = arguments.previews.path()
-  if arguments.source is some(source) and io.is_within(top, source.path()) {
-    fail error.other("the preview folder can't be inside the folder to import")
-  }
+  if arguments.source is some(source) { check_apart(top, source.path()) }
 
   folder = io.Folder.open_or_create(top)
   _lock = claim_folder(folder)
