@@ -13,6 +13,25 @@ SPEC.md is a brief, so these were decided here.
   so the selected screen may have to wait for one chain to end.
 - **Does an edit hold its contents, or only name a file?** It holds them. A file that's read later
   may already have part of the next edit in it, which would mix revisions.
+- **Should the other screens get a larger share?** They get one turn per screenful, so they can stay
+  behind for minutes while the selected screen is edited without a break. Keeping one job for them
+  would help, and would slow the selected screen.
+- **Should the edit that mends a hung step cancel it?** Not once its preview is past the stale
+  limit. It then keeps its job until `--timeout`, even if the selected screen is waiting. Canceling
+  it would need another guard against canceling a slow chain forever.
+- **Should `remove` take a folder?** It doesn't. A path that names no file is accepted and changes
+  nothing, so previews go on showing the folder's files. It could remove them, or be refused. An edit
+  that makes one path both a file and a folder is accepted too, and fails the previews that read both.
+- **Should a step's output have a fixed limit?** It has none, so a step that never stops printing
+  takes up to half of the room on the disk before it fails.
+- **Should keepup carry on while nobody reads its output?** It waits once that pipe is full, and a
+  step that's held up meanwhile may show a timeout. It could drop lines instead.
+- **Should a change to a tool rebuild the previews?** It doesn't, until a restart. A chain that's
+  running as a file outside its copy changes may use both versions.
+- **Should the page say when keepup has died?** After SIGKILL or an exit with 2, it stays as it was
+  last written, and may still say "building". It could show the time that it was written.
+- **Should keepup force out a read-only folder that a step leaves?** It warns and leaves it, so such
+  a step uses more of the disk with each chain.
 
 ## Rules that must always hold
 1. My preview is never replaced by an older revision, even after a crash or a restart.
