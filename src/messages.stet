@@ -6,6 +6,13 @@ import ./project { DesignPath }
 // The files that change together in one revision. A file with no contents is removed.
 pub type Edit = Map<DesignPath, List<u8>?>
 
+// Says that an edit removes a file, by its own name or its folder's. It may also write it again.
+pub spec fn removes(change: Edit, path: DesignPath) -> Bool {
+  any removed, contents in change {
+    contents is none and (removed == path or project.is_below(path, removed))
+  }
+}
+
 pub data Message { select: Text?, change: Edit? }
 
 pub type Refusal = malformed(json.Error) | unknown_screen(Text) | repeated_path(Text)

@@ -101,12 +101,13 @@ pub fn Project.previews(self) -> List<Preview> {
 
 pub fn Preview.name(self) -> Text { "{@screen}.{@language}.{@size}" }
 
+// Says that a path is somewhere inside a folder, going by whole names.
+pub spec fn is_below(path: [u8], folder: [u8]) -> Bool { (folder + ['/']).is_prefix_of(path) }
+
 // What it means for a preview to read a file: the file is one of its inputs, or is in a folder that
 // is. The claims use this and the code doesn't, so that one slip can't change both.
 pub spec fn Preview.depends_on(self, path: [u8]) -> Bool {
-  any input in @inputs {
-    path == input.bytes or (input.bytes + ['/']).is_prefix_of(path)
-  }
+  any input in @inputs { path == input.bytes or is_below(path, input) }
 }
 
 // This one test decides both which files a chain is given and which edits affect its preview, so a

@@ -52,11 +52,14 @@ fn load(folder: io.Folder) -> Design {
 pub fn Store.revise(edit self, take change: Edit) -> List<DesignPath> {
   claim @design.revision == old @design.revision + 1
   claim every path: DesignPath {
-    @design.files.get(path) == match (old change).get(path) {
-      some(some(contents)) => some(design.digest_of(contents))
-      some(none) => none
-      none => (old @design.files).get(path)
-    }
+    @design.files.get(path)
+      == if (old change).get(path) is some(some(contents)) {
+        some(design.digest_of(contents))
+      } else if messages.removes(old change, path) {
+        none
+      } else {
+        (old @design.files).get(path)
+      }
   }
 
   claim every path: DesignPath {
