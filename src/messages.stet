@@ -3,7 +3,8 @@
 import json { Json }
 import ./project { DesignPath }
 
-// The files that change together in one revision. A file with no contents is removed.
+// The paths that change together in one revision. One with no contents is removed, along with every
+// file below it, before the others are written.
 pub type Edit = Map<DesignPath, List<u8>?>
 
 // Says that an edit removes a file, by its own name or its folder's. It may also write it again.
@@ -11,6 +12,17 @@ pub spec fn removes(change: Edit, path: DesignPath) -> Bool {
   any removed, contents in change {
     contents is none and (removed == path or project.is_below(path, removed))
   }
+}
+
+pub fn removed_paths(change: Edit) -> Set<DesignPath> {
+  claim every path: DesignPath { result.has(path) == (change.get(path) is some(none)) }
+
+  var paths = Set<DesignPath>()
+  for path, contents in change {
+    if contents is none { paths.add(path) }
+  }
+
+  paths
 }
 
 pub data Message { select: Text?, change: Edit? }

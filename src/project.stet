@@ -104,6 +104,17 @@ pub fn Preview.name(self) -> Text { "{@screen}.{@language}.{@size}" }
 // Says that a path is somewhere inside a folder, going by whole names.
 pub spec fn is_below(path: [u8], folder: [u8]) -> Bool { (folder + ['/']).is_prefix_of(path) }
 
+pub fn folders_above(path: Str) -> List<Str> {
+  claim every folder: Text { result.has(folder) == is_below(path, folder) }
+
+  var folders = List<Str>()
+  for at, byte in path.bytes {
+    if byte == '/' { folders.push(path[..at]) }
+  }
+
+  folders
+}
+
 // What it means for a preview to read a file: the file is one of its inputs, or is in a folder that
 // is. The claims use this and the code doesn't, so that one slip can't change both.
 pub spec fn Preview.depends_on(self, path: [u8]) -> Bool {

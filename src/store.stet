@@ -16,7 +16,14 @@ pub type Store {
   saved: Revision,
   stored: Set<Digest>,
   unsaved: Map<Digest, List<u8>> = Map(),
+  // Every folder that has held a file in this run. Most edits name none, and so need no search.
+  known_folders: Set<Text>,
 }
+  claim every path, _ in @design.files {
+    every folder: Text {
+      if project.is_below(path, folder) { @known_folders.has(folder) }
+    }
+  }
   claim every digest, contents in @unsaved { digest == design.digest_of(contents) }
 
 pub data Damaged { file: Text, cause: json.Error }
@@ -38,7 +45,22 @@ pub fn Store.open(take folder: io.Folder, shown: Revision) -> Store {
   saved = design.revision
   stored = Set.of(design.files.values())
   design.revision = max(saved, shown)
-  Store { folder, design, saved, stored }
+  var known_folders = Set<Text>()
+  note_folders(edit known_folders, design.files.keys())
+  Store { folder, design, saved, stored, known_folders }
+}
+
+fn note_folders(edit known: Set<Text>, paths: [DesignPath]) {
+  claim every folder in old known { known.has(folder) }
+  claim every path in paths {
+    every folder: Text {
+      if project.is_below(path, folder) { known.has(folder) }
+    }
+  }
+
+  for path in paths {
+    for folder in project.folders_above(path) { known.add(folder) }
+  }
 }
 
 fn load(folder: io.Folder) -> Design {
@@ -66,6 +88,53 @@ pub fn Store.revise(edit self, take change: Edit) -> List<DesignPath> {
     result.has(path) == (@design.files.get(path) != (old @design.files).get(path))
   }
 
+  swept = @files_below(messages.removed_paths(change))
+  prove every path, _ in @design.files {
+    if not change.has(path) { swept.has(path) == messages.removes(change, path) }
+  }
+
+  var digests = @keep_all(change)
+  spec named = digests
+  for at, path in swept {
+    invariant every other: DesignPath {
+      digests.get(other)
+        == if not named.has(other) and swept[..at].has(other) {
+          some(none)
+        } else {
+          named.get(other)
+        }
+    }
+
+    if not digests.has(path) { digests[path] = none }
+  }
+
+  note_folders(edit @known_folders, digests.keys())
+  @design.revise(digests)
+}
+
+// Lists the files that are below any of these paths.
+fn Store.files_below(self, paths: Set<DesignPath>) -> List<DesignPath> {
+  claim every file: DesignPath {
+    result.has(file)
+      == (@design.files.has(file) and any path in paths { project.is_below(file, path) })
+  }
+
+  if not paths.any(path => @known_folders.has(path)) { return [] }
+  var found = List<DesignPath>()
+  for file, _ in @design.files {
+    if project.folders_above(file).any(folder => paths.has(folder)) { found.push(file) }
+  }
+
+  found
+}
+
+// Returns the edit with a digest in place of each file's contents.
+fn Store.keep_all(edit self, take change: Edit) -> Map<DesignPath, Digest?> {
+  claim every path: DesignPath {
+    result.get(path)
+      == (old change).get(path).map(written => written.map(bytes => design.digest_of(bytes)))
+  }
+
   var digests = Map<DesignPath, Digest?>()
   spec var count = 0
   for path, contents in take change {
@@ -81,7 +150,7 @@ pub fn Store.revise(edit self, take change: Edit) -> List<DesignPath> {
     digests[path] = if take contents is some(bytes) { @keep(bytes) } else { none }
   }
 
-  @design.revise(digests)
+  digests
 }
 
 fn Store.keep(edit self, take contents: List<u8>) -> Digest {
