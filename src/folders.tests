@@ -1,8 +1,10 @@
 // These tests send edits of whole folders to the real main, on a simulated machine. There's one
 // preview, whose one step lists the files that it's given.
 import io
+import json
 import system
 import server/scenarios { CommandResult, main_host, run_command }
+import ./design
 import ./main as keepup
 
 const project_file = `
@@ -58,5 +60,59 @@ test "one line can replace a folder, and only the files that differ count" with 
     expect result.stdout.contains("revision 3 affects 0 previews\n")
     expect result.stdout.contains("revision 4 affects 1 preview\n")
     expect result.exit_code == 0 and listed() == "./parts/z\n"
+  })
+}
+
+fn refusal(line: Int, file: Str, below: Str) -> Text {
+  "keepup: line {line} is refused: {file} can't be both a file and a folder that holds {below}\n"
+}
+
+test "a line that would make a path both a file and a folder is refused whole" with scenarios {
+  with_project(() => {
+    result = send([
+      `{"write":{"parts/y":"y"}}`,
+      `{"select":"a","write":{"parts":"x"}}`,
+      `{"write":{"parts/y/deep/er":"x"}}`,
+      `{"write":{"new":"1"},"write_base64":{"new/b":"AP8="}}`,
+    ])
+    expect result.stderr
+      == refusal(2, "parts", "parts/y")
+        + refusal(3, "parts/y", "parts/y/deep/er")
+        + refusal(4, "new", "new/b")
+    expect not result.stdout.contains("selected")
+    expect result.stdout.ends_with("settled at revision 2\n")
+    expect result.exit_code == 1 and listed() == "./parts/y\n"
+  })
+}
+
+test "one line can turn a file into a folder, or back" with scenarios {
+  with_project(() => {
+    result = send([
+      `{"write":{"parts":"x"}}`,
+      `{"remove":["parts"],"write":{"parts/y":"y"}}`,
+      `{"remove":["parts/y"],"write":{"parts":"x"}}`,
+    ])
+    expect result.stdout.ends_with("settled at revision 4\n")
+    expect result.exit_code == 0 and listed() == "./parts\n"
+  })
+}
+
+// Saves a design as an earlier keepup would have, which let a path be both a file and a folder.
+// Each file holds "x".
+fn save_design(paths: [Text]) {
+  digest = design.digest_of("x")
+  files = Map.of(paths, path => (path, digest))
+  scenarios.write_file("out/.keepup/files/{digest}", "x")
+  scenarios.write_file(
+    "out/.keepup/design.json",
+    `{"revision":1,"files":` + json.encode(files) + "}",
+  )
+}
+
+test "a saved design in which a file is also a folder still takes other edits" with scenarios {
+  with_project(() => {
+    save_design(["parts", "parts/y"])
+    result = send([`{"write":{"parts2":"z"}}`, `{"remove":["parts"]}`])
+    expect result.exit_code == 0 and listed() == "./parts2\n"
   })
 }
