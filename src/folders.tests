@@ -3,6 +3,7 @@
 import io
 import json
 import system
+import tasks
 import server/scenarios { CommandResult, main_host, run_command }
 import ./design
 import ./main as keepup
@@ -114,5 +115,66 @@ test "a saved design in which a file is also a folder still takes other edits" w
     save_design(["parts", "parts/y"])
     result = send([`{"write":{"parts2":"z"}}`, `{"remove":["parts"]}`])
     expect result.exit_code == 0 and listed() == "./parts2\n"
+  })
+}
+
+// In sorted order, parts/y.z comes between parts/y and what's below it.
+table Place | path: Str {
+  top       | "parts"
+  lookalike | "parts2"
+  child     | "parts/y"
+  sibling   | "parts/y.z"
+  between   | "parts/y/deep"
+  deepest   | "parts/y/deep/er"
+}
+
+type Places = List<Place> where it.size <= 3
+data Line { removed: Places, written: Places }
+type Lines = List<Line> where it.size <= 8
+
+fn paths_of(places: [Place]) -> List<Text> { Set.of(places.map(place => Text(place.path))).keys() }
+
+// A plain model of one line. It returns the files that are left, or none if the line is refused.
+fn files_after(before: Set<Text>, removed: [Text], written: [Text]) -> Set<Text>? {
+  if written.any(path => removed.has(path)) { return none }
+  var after = before.filter(file => not removed.any(path => "{file}/".starts_with("{path}/")))
+  after.extend(written)
+  for path in written {
+    if after.any(file => file.starts_with("{path}/") or path.starts_with("{file}/")) { return none }
+  }
+
+  after
+}
+
+test "whatever was saved, lines are refused and files are kept as in a plain model" (
+  saved: Places,
+  lines: Lines,
+) with scenarios {
+  with_project(() => {
+    save_design(paths_of(saved))
+    process = scenarios.start_command("project.json out")
+    var files = Set.of(paths_of(saved)), revision = 2, refusals = 0
+    for line in lines {
+      (removed, written) = (paths_of(line.removed), paths_of(line.written))
+      if removed.is_empty() and written.is_empty() { continue }
+      writes = json.encode(Map.of(written, path => (path, Text("x"))))
+      process.type_text(`{"remove":` + json.encode(removed) + `,"write":` + writes + "}\n")
+      _ = tasks.sleep(2s)
+      if files_after(files, removed, written) is some(after) {
+        revision += 1
+        expect process.stdout()
+          .contains("revision {revision} affects {if after == files { 0 } else { 1 }} ")
+        files = after
+      } else {
+        refusals += 1
+      }
+
+      expect process.stdout().ends_with("settled at revision {revision}\n")
+      expect process.stderr().lines().size == refusals
+
+      // A saved pair fails the preview for as long as it's there.
+      if files_after(Set(), [], files.keys()) is none { continue }
+      expect listed() == files.keys().sorted().map(file => "./{file}\n").join("")
+    }
   })
 }

@@ -88,6 +88,13 @@ pub fn Store.revise(edit self, take change: Edit) -> List<DesignPath> {
     result.has(path) == (@design.files.get(path) != (old @design.files).get(path))
   }
 
+  // A file that it writes has no other file above or below it.
+  claim every upper, _ in @design.files {
+    every lower, _ in @design.files {
+      if project.is_below(lower, upper) { not (old change).has(upper) and not (old change).has(lower) }
+    }
+  }
+
   swept = @files_below(messages.removed_paths(change))
   prove every path, _ in @design.files {
     if not change.has(path) { swept.has(path) == messages.removes(change, path) }
