@@ -77,9 +77,11 @@ test "a stopped chain is killed if it ignores SIGTERM, and runs no more steps" {
   expect grace <= Clock.monotonic() - began <= grace + 1ms
 }
 
-test "a design in which a file is also a folder fails the chain" {
+test "a saved design in which a file is also a folder fails the chain" {
   var chains = chains_of(["wording"])
-  expect chains.start(0, preview, store_with(["a", "a/b"]))?.ending is some(:failed(_))
+  _ = store_with(["a", "other"])
+  io.save("state/design.json", io.read_text("state/design.json").replace("other", "a/b"))
+  expect chains.start(0, preview, store_with([]))?.ending is some(:failed(_))
   expect Exec.calls.is_empty()
 }
 

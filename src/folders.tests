@@ -65,7 +65,7 @@ test "one line can replace a folder, and only the files that differ count" with 
 }
 
 fn refusal(line: Int, file: Str, below: Str) -> Text {
-  "keepup: line {line} is refused: {file} can't be both a file and a folder that holds {below}\n"
+  "keepup: line {line} is refused: the file {file} can't also be a folder that holds {below}\n"
 }
 
 test "a line that would make a path both a file and a folder is refused whole" with scenarios {

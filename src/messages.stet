@@ -14,12 +14,18 @@ pub spec fn removes(change: Edit, path: DesignPath) -> Bool {
   }
 }
 
-pub fn removed_paths(change: Edit) -> Set<DesignPath> {
-  claim every path: DesignPath { result.has(path) == (change.get(path) is some(none)) }
+pub type Action = remove | write
+
+// The paths that an edit says to remove, or to write.
+pub fn paths_to(action: Action, change: Edit) -> Set<DesignPath> {
+  claim every path: DesignPath {
+    result.has(path)
+      == (change.get(path) is some(contents) and (contents is none) == (action is :remove))
+  }
 
   var paths = Set<DesignPath>()
   for path, contents in change {
-    if contents is none { paths.add(path) }
+    if (contents is none) == (action is :remove) { paths.add(path) }
   }
 
   paths

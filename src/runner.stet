@@ -181,18 +181,20 @@ fn Runner.handle_input(edit self, input: Stdin.read) {
 
   while @lines.next_from_buffer(edit bytes, not @is_input_open) {
     if @lines.line().trim().is_empty() { continue }
-    message = messages.parse(@lines.line(), @plan.screens) catch e {
+    @apply(messages.parse(@lines.line(), @plan.screens)) catch e {
       Log.line("keepup: line {@lines.number} is refused: {e}")
       @has_refused_a_line = true
-      continue
-    }
-
-    if message.select is some(screen) { @select(screen) }
-    if take message.change is some(change) {
-      changed = @store.revise(change)
-      @announce(project.affected(@previews, changed))
     }
   }
+}
+
+fn Runner.apply(edit self, take message: messages.Message) {
+  // A line that's refused changes nothing, not even the selection.
+  claim if fails { identical(self, old self) }
+
+  changed = if take message.change is some(change) { some(@store.revise(change)) } else { none }
+  if message.select is some(screen) { @select(screen) }
+  if changed is some(files) { @announce(project.affected(@previews, files)) }
 }
 
 fn Runner.select(edit self, screen: Str) {

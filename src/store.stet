@@ -38,6 +38,14 @@ pub DamagedCopy is Shown {
   fn text(self) -> LogLine { "the saved copy of {@path} is damaged" }
 }
 
+pub data Clash { upper: DesignPath, lower: DesignPath }
+
+pub Clash is Shown {
+  fn text(self) -> LogLine {
+    "the file {@upper} can't also be a folder that holds {@lower}"
+  }
+}
+
 // New revisions are numbered above `shown`, even if someone has removed design.json.
 pub fn Store.open(take folder: io.Folder, shown: Revision) -> Store {
   folder.make_folders("files")
@@ -72,30 +80,44 @@ fn load(folder: io.Folder) -> Design {
 
 // Makes the next revision in memory, and returns the files that it changed.
 pub fn Store.revise(edit self, take change: Edit) -> List<DesignPath> {
-  claim @design.revision == old @design.revision + 1
-  claim every path: DesignPath {
-    @design.files.get(path)
-      == if (old change).get(path) is some(some(contents)) {
-        some(design.digest_of(contents))
-      } else if messages.removes(old change, path) {
-        none
-      } else {
-        (old @design.files).get(path)
-      }
-  }
+  // An edit is only refused for the clash that's named, and then it changes nothing.
+  claim if fails Clash { upper, lower } { (old self).clashes(old change, upper, lower) }
+  claim if fails { identical(self, old self) }
 
-  claim every path: DesignPath {
-    result.has(path) == (@design.files.get(path) != (old @design.files).get(path))
-  }
-
-  // A file that it writes has no other file above or below it.
-  claim every upper, _ in @design.files {
-    every lower, _ in @design.files {
-      if project.is_below(lower, upper) { not (old change).has(upper) and not (old change).has(lower) }
+  claim if succeeds { @design.revision == old @design.revision + 1 }
+  claim if succeeds {
+    every path: DesignPath {
+      @design.files.get(path)
+        == if (old change).get(path) is some(some(contents)) {
+          some(design.digest_of(contents))
+        } else if messages.removes(old change, path) {
+          none
+        } else {
+          (old @design.files).get(path)
+        }
     }
   }
 
-  swept = @files_below(messages.removed_paths(change))
+  claim if succeeds {
+    every path: DesignPath {
+      result.has(path) == (@design.files.get(path) != (old @design.files).get(path))
+    }
+  }
+
+  // A file that it writes has no other file above or below it.
+  claim if succeeds {
+    every upper, _ in @design.files {
+      every lower, _ in @design.files {
+        if project.is_below(lower, upper) {
+          not (old change).has(upper) and not (old change).has(lower)
+        }
+      }
+    }
+  }
+
+  if @find_clash(change) is some(clash) { fail clash }
+
+  swept = @files_below(messages.paths_to(:remove, change))
   prove every path, _ in @design.files {
     if not change.has(path) { swept.has(path) == messages.removes(change, path) }
   }
@@ -117,6 +139,70 @@ pub fn Store.revise(edit self, take change: Edit) -> List<DesignPath> {
 
   note_folders(edit @known_folders, digests.keys())
   @design.revise(digests)
+}
+
+// Says that the design would have this file once the edit is applied.
+spec fn Store.has_after(self, change: Edit, path: DesignPath) -> Bool {
+  change.get(path) is some(some(_))
+    or (@design.files.has(path) and not messages.removes(change, path))
+}
+
+// Says that the edit would leave one of these files below the other, and writes either of them.
+spec fn Store.clashes(self, change: Edit, upper: DesignPath, lower: DesignPath) -> Bool {
+  project.is_below(lower, upper)
+    and @has_after(change, upper)
+    and @has_after(change, lower)
+    and (change.has(upper) or change.has(lower))
+}
+
+// A saved design may have a clash already, which mustn't hold up the edits of other files.
+fn Store.find_clash(self, change: Edit) -> Clash? {
+  claim if result is some(clash) { @clashes(change, clash.upper, clash.lower) }
+  claim if result is none {
+    every upper: DesignPath {
+      every lower: DesignPath { not @clashes(change, upper, lower) }
+    }
+  }
+
+  written = messages.paths_to(:write, change)
+  suspects = written.keys() + @files_below(written)
+  prove every upper: DesignPath {
+    every lower: DesignPath {
+      if @clashes(change, upper, lower) { suspects.has(lower) }
+    }
+  }
+
+  for lower in suspects {
+    if @clash_above(change, lower) is some(upper) { return Clash { upper, lower } }
+  }
+
+  none
+}
+
+fn Store.clash_above(self, change: Edit, lower: DesignPath) -> DesignPath? {
+  claim if result is some(upper) { @clashes(change, upper, lower) }
+  claim if result is none {
+    every upper: DesignPath { not @clashes(change, upper, lower) }
+  }
+
+  if not @will_have(change, lower) { return none }
+  for upper in project.folders_above(lower) {
+    if @will_have(change, upper) and (change.has(upper) or change.has(lower)) {
+      return DesignPath(upper)
+    }
+  }
+
+  none
+}
+
+fn Store.will_have(self, change: Edit, path: Str) -> Bool {
+  claim every file: DesignPath {
+    if file == path { result == @has_after(change, file) }
+  }
+
+  if change.get(path) is some(contents) { return contents is not none }
+  @design.files.has(path)
+    and not project.folders_above(path).any(folder => change.get(folder) is some(none))
 }
 
 // Lists the files that are below any of these paths.
