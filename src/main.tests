@@ -463,3 +463,26 @@ test "a folder to import isn't changed, even if it's inside the preview folder" 
     expect result == refusal("the folder to import can't be inside the preview folder")
   })
 }
+
+fn is_page_stopped() -> Bool {
+  page_has("keepup has stopped.") and not page_has("http-equiv") and not page_has("building")
+}
+
+test "the page says that keepup has stopped once its output is closed" with scenarios {
+  with_design(() => {
+    process = start_command("{command} --jobs 1", has_piped_output: true)
+    expect becomes_true(1s, () => page_has("building 1"))
+    process.close_output()
+    expect process.wait_for_exit(1m) == 2
+    expect is_page_stopped()
+  })
+}
+
+test "a second keepup that's refused leaves the first one's page alone" with scenarios {
+  with_design(() => {
+    _ = start_settled()
+    before = read_shown("index.html")
+    expect run_command(command) == refusal("another keepup is using out")
+    expect read_shown("index.html") == before and page_has("http-equiv")
+  })
+}
