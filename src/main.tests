@@ -486,3 +486,39 @@ test "a second keepup that's refused leaves the first one's page alone" with sce
     expect read_shown("index.html") == before and page_has("http-equiv")
   })
 }
+
+test "whichever change to the disk fails, the last page says truly what's shown" with scenarios {
+  set_time_limit(120s)
+  failing = each(0..130)
+  with_design(() => {
+    process = start_settled()
+    before = main_host().edit_disk(disk => {
+      disk.failing_changes = [failing]
+      disk.changes_tried
+    })
+
+    process.type_text(`{"remove":["words/de"]}` + "\n")
+    process.close_input()
+    expect process.wait_for_exit(1m) is some(1 | 2)
+    expect is_page_stopped()
+
+    // A picture that was built with the removed file isn't called up to date.
+    behind = ["apply", "offer"].count(screen => page_has("revisions/{screen}.de.small.1/"))
+    expect page_has("{4 - behind} of 4 previews are up to date.")
+    expect not page_has("de · small</b><span>revision 1, up to date")
+
+    // The last choice is past the run's last change, so each of them has had its turn.
+    expect main_host().edit_disk(disk => disk.changes_tried) - before < 130
+  })
+}
+
+test "if the stopped page can't be written, the first error is the one reported" with scenarios {
+  with_design(() => {
+    process = start_command(command, has_piped_output: true)
+    pause(500ms)
+    main_host().edit_disk(disk => { disk.denied = ["out/.keepup/design.json", "out/index.html"] })
+    process.type_text(writing("theme", "red"))
+    expect process.wait_for_exit(1m) == 2
+    expect process.stderr() == "keepup: \"out/.keepup/design.json\": access is denied\n"
+  })
+}
