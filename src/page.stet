@@ -11,11 +11,12 @@ const image_extensions: List<Text> = ["svg", "png", "jpg", "jpeg", "gif", "webp"
 
 // A live page reloads itself. The last one that a run writes doesn't.
 pub fn draw(previews: [Preview], plan: Schedule, shown: Gallery, is_live: Bool) -> Html {
-  var sections = List<Html>()
+  var sections = List<Html>(), up_to_date = 0
   for first in 0..previews.size by plan.per_screen {
     var cards = List<Html>()
     for at in first..first + plan.per_screen {
       cards.push(card(previews[at], plan.previews[at], shown, is_live))
+      if is_current(previews[at], plan.previews[at], shown) { up_to_date += 1 }
     }
 
     is_selected = plan.is_selected(first)
@@ -25,7 +26,6 @@ pub fn draw(previews: [Preview], plan: Schedule, shown: Gallery, is_live: Bool) 
   }
 
   reload: Html = if is_live { "<meta http-equiv='refresh' content='1'>" } else { "" }
-  up_to_date = plan.previews.count(preview => preview.is_up_to_date())
   ending = if is_live { "" } else { " keepup has stopped." }
   """
     <!doctype html>
@@ -35,6 +35,11 @@ pub fn draw(previews: [Preview], plan: Schedule, shown: Gallery, is_live: Bool) 
     <p>{up_to_date} of {previews.size} previews are up to date.{ending}</p>
     {sections}
     """
+}
+
+// This asks the gallery, since the schedule also counts a result that keepup then failed to show.
+fn is_current(preview: Preview, state: Progress, shown: Gallery) -> Bool {
+  shown.revision_of(preview.name()) >= state.wanted
 }
 
 fn card(preview: Preview, state: Progress, shown: Gallery, is_live: Bool) -> Html {
@@ -48,9 +53,10 @@ fn card(preview: Preview, state: Progress, shown: Gallery, is_live: Bool) -> Htm
     }
   }
 
-  kind = if state.is_up_to_date() { "current" } else { "stale" }
-  caption: Html =
-    "<b>{preview.language} · {preview.size}</b><span>{label}{status(state, is_live)}</span>"
+  is_up_to_date = is_current(preview, state, shown)
+  kind = if is_up_to_date { "current" } else { "stale" }
+  status = if is_up_to_date { "up to date" } else { stale_status(state, is_live) }
+  caption: Html = "<b>{preview.language} · {preview.size}</b><span>{label}{status}</span>"
   "<figure class='{kind}'><figcaption>{caption}</figcaption>{body}</figure>\n"
 }
 
@@ -64,8 +70,7 @@ fn picture(name: Str, revision: Int, file: Str) -> Html {
   }
 }
 
-fn status(state: Progress, is_live: Bool) -> Text {
-  if state.is_up_to_date() { return "up to date" }
+fn stale_status(state: Progress, is_live: Bool) -> Text {
   if not is_live { return "out of date" }
   if state.run is some(run) and not run.is_canceled { "building {run.revision}" } else { "waiting" }
 }

@@ -80,11 +80,17 @@ pub fn Runner.run(edit self, take first_change: Edit) {
   @announce(List.filled_by(@previews.size, at => Size(at)))
   @store.save()
 
-  @keep_up() catch e {
-    as_cleanup(() => @chains.close())
+  {
+    @keep_up()
+    @shut_down()
+  } catch e {
+    @shut_down() catch _ {}  // `e` is the failure to report.
     fail e
   }
+}
 
+// The chains go first, since that frees room on the disk for the page.
+fn Runner.shut_down(edit self) {
   as_cleanup(() => {
     @chains.close()
     @write_page(false)
