@@ -1,0 +1,42 @@
+#!/usr/bin/env python3
+"""Takes the built program, $PROGRAM, to its limits, where one preview mustn't harm the others."""
+import json
+import os
+import resource
+import shutil
+import subprocess
+
+MAX_OUTPUT = 268_435_456
+
+
+def run(screens, steps, *options):
+    """Builds each screen once, in a new preview folder."""
+    project = {
+        "screens": screens, "languages": ["en"], "sizes": ["s"], "reads": ["parts", "parts2"],
+        "steps": [{"name": name, "run": line} for name, line in steps.items()], "extension": "txt",
+    }
+    with open("project.json", "w") as file:
+        json.dump(project, file)
+    shutil.rmtree("out", ignore_errors=True)
+    return subprocess.run(
+        [os.environ["PROGRAM"], "project.json", "out", *options],
+        stdin=subprocess.DEVNULL, capture_output=True, text=True)
+
+
+def shown(screen, name):
+    with open(f"out/{screen}.en.s/{name}") as file:
+        return file.read()
+
+
+def test_printing_loop():
+    step = f"if [ $PREVIEW_SCREEN = a ]; then yes; else head -c {MAX_OUTPUT} /dev/zero; fi"
+    assert run(["a", "b"], {"draw": step}).returncode == 1
+    error = shown("a", "error.txt")
+    assert error.startswith("draw printed more than 256 MiB\n"), error
+    assert os.path.getsize("out/b.en.s/preview.txt") == MAX_OUTPUT
+
+
+# If keepup doesn't stop a printing loop, this keeps it from filling the disk.
+resource.setrlimit(resource.RLIMIT_FSIZE, (2 * MAX_OUTPUT, 2 * MAX_OUTPUT))
+
+test_printing_loop()
