@@ -36,7 +36,26 @@ def test_printing_loop():
     assert os.path.getsize("out/b.en.s/preview.txt") == MAX_OUTPUT
 
 
+def test_any_way_of_printing_too_much():
+    """One byte too many counts, in any step, however that step then behaves."""
+    full = f"head -c {MAX_OUTPUT} /dev/zero"
+    ways = {
+        "exits": f"{full}; echo",
+        "stubborn": f"trap '' TERM; {full}; echo; sleep 100",
+        "truncates": f"{full}; truncate -s 0 ../*.output; echo",
+    }
+    for way, step in ways.items():
+        for steps in [{"draw": step, "count": "wc -c"}, {"words": "echo", "draw": step}]:
+            assert run(["a"], steps).returncode == 1, way
+            assert shown("a", "error.txt") == "draw printed more than 256 MiB\n", way
+
+    # Each step has a limit of its own, and its messages don't count.
+    assert run(["a"], {"draw": f"{full}; echo done >&2", "count": "wc -c"}).returncode == 0
+    assert shown("a", "preview.txt") == f"{MAX_OUTPUT}\n"
+
+
 # If keepup doesn't stop a printing loop, this keeps it from filling the disk.
 resource.setrlimit(resource.RLIMIT_FSIZE, (2 * MAX_OUTPUT, 2 * MAX_OUTPUT))
 
 test_printing_loop()
+test_any_way_of_printing_too_much()
