@@ -32,7 +32,14 @@ pub data Ended { at: Size, chain: Chain, ending: Ending }
 
 // What a running step has written. It comes through pipes and not straight into files, because many
 // commands exit with 0 even if a full disk cut their output short.
-type Capture { output: io.File, errors: List<u8> = [], failure: io.Error? = none }
+type Capture {
+  output: io.File,
+  printed: Int = 0,
+  errors: List<u8> = [],
+  failure: OutputFailure? = none,
+}
+
+type OutputFailure = too_long | lost(io.Error)
 
 // A chain is known by its preview's position.
 pub type Chains {
@@ -46,6 +53,9 @@ pub type Chains {
 
 // How long a command has to clean up, between SIGTERM and SIGKILL.
 pub const grace = 500ms
+
+// The most that one step may print.
+const max_output_mib = 256
 
 // An error shows this much from the end of what the step wrote to standard error.
 const max_error_bytes = 16 << 10
@@ -144,16 +154,22 @@ pub fn Chains.advance(edit self) -> Ended? {
 
 // Returns false if the output can't be saved.
 fn Capture.add_output(edit self, bytes: [u8]) -> Bool {
-  if @failure is none {
-    add_leaving_room(@output, bytes) catch e {
-      @failure = e
-
-      // Under a quota, the error may need this room. The file goes with its workspace in any case.
-      @output.resize(0) catch _ {}
-    }
+  if @failure is not none { return false }
+  @printed += bytes.size
+  if @printed > max_output_mib << 20 {
+    @discard_output(:too_long)
+  } else {
+    add_leaving_room(@output, bytes) catch e { @discard_output(:lost(e)) }
   }
 
   @failure is none
+}
+
+fn Capture.discard_output(edit self, take failure: OutputFailure) {
+  @failure = failure
+
+  // Under a quota, the error may need this room. The file goes with its workspace in any case.
+  @output.resize(0) catch _ {}
 }
 
 // An output may take up to half of the room on the disk. So a step that never stops printing fails
@@ -186,7 +202,12 @@ fn Chains.end_step(edit self, at: Size, status: exec.ExitStatus) -> Ended? {
 }
 
 fn Chains.problem(self, status: exec.ExitStatus, capture: Capture) -> Text? {
-  if capture.failure is some(cause) { return "lost its output: {cause}" }
+  match capture.failure {
+    some(:too_long) => return "printed more than {max_output_mib} MiB"
+    some(:lost(cause)) => return "lost its output: {cause}"
+    none => {}
+  }
+
   match status {
     :exited(0) => none
     :exited(code) => "failed with exit code {code}"
