@@ -54,8 +54,17 @@ def test_any_way_of_printing_too_much():
     assert shown("a", "preview.txt") == f"{MAX_OUTPUT}\n"
 
 
+def test_removed_output():
+    step = "echo ok; [ $PREVIEW_SCREEN = b ] || rm -f ../*.output"
+    result = run(["a", "b"], {"draw": step}, "--jobs", "1")
+    assert result.returncode == 1, result.stderr
+    assert shown("a", "error.txt").startswith("draw lost its output: ")
+    assert shown("b", "preview.txt") == "ok\n"
+
+
 # If keepup doesn't stop a printing loop, this keeps it from filling the disk.
 resource.setrlimit(resource.RLIMIT_FSIZE, (2 * MAX_OUTPUT, 2 * MAX_OUTPUT))
 
 test_printing_loop()
 test_any_way_of_printing_too_much()
+test_removed_output()
