@@ -1,5 +1,6 @@
 #!/usr/bin/env python3
 """Takes the built program, $PROGRAM, to its limits, where one preview mustn't harm the others."""
+import itertools
 import json
 import os
 import resource
@@ -62,9 +63,42 @@ def test_removed_output():
     assert shown("b", "preview.txt") == "ok\n"
 
 
+def test_any_removal():
+    """Either step removes any part of its workspace, and may put something else in its place."""
+    os.mkdir("outside")
+    for name in ["0.output", "1.output"]:
+        open(f"outside/{name}", "w").close()
+
+    parts = ["", "/design", "/0.output", "/1.output"]
+    stand_ins = ["true", "touch", "mkdir", "mkfifo", 'ln -s "$PREVIEW_PROJECT/outside"']
+    for at, part, stand_in in itertools.product([0, 1], parts, stand_ins):
+        harm = f'path="${{PWD%/*}}{part}"; rm -rf "$path"; {stand_in} "$path"'
+        steps = {"step0": "echo ok", "step1": "cat"}
+        steps[f"step{at}"] += f"; [ $PREVIEW_SCREEN = b ] || ({harm})"
+        result = run(["a", "b"], steps, "--jobs", "1")
+        if at == 0 and part == "/design" and stand_in.startswith("ln"):
+            assert "a symbolic link leads it out of its folder" in result.stderr
+        else:
+            assert result.stderr == "", (steps, result.stderr)
+        assert shown("b", "preview.txt") == "ok\n", steps
+        assert not os.path.exists("out/.keepup/work") and len(os.listdir("outside")) == 2, steps
+
+        has_no_folder = part == "/design" and stand_in != "mkdir"
+        is_name_taken = part == "/1.output" and stand_in != "true"
+        if part in ["", f"/{at}.output"]:
+            code, file, text = 1, "error.txt", f"step{at} lost its output: "
+        elif at == 0 and (has_no_folder or is_name_taken):
+            code, file, text = 1, "error.txt", "step1 couldn't start: "
+        else:
+            code, file, text = 0, "preview.txt", "ok\n"
+        assert result.returncode == code, steps
+        assert shown("a", file).startswith(text), (steps, shown("a", file))
+
+
 # If keepup doesn't stop a printing loop, this keeps it from filling the disk.
 resource.setrlimit(resource.RLIMIT_FSIZE, (2 * MAX_OUTPUT, 2 * MAX_OUTPUT))
 
 test_printing_loop()
 test_any_way_of_printing_too_much()
 test_removed_output()
+test_any_removal()
