@@ -61,6 +61,7 @@ SPEC.md is a brief, so these were decided here.
 - An error takes the picture's place, and is tried again only after an edit that affects it or a
   restart. It has the last 16 KiB of the step's messages.
 - A step's messages on standard error don't count toward its 256 MiB, since they take no disk.
+- A step fails with "lost its output" if it removes or replaces the file that its output is kept in.
 - A step that's canceled or too slow gets SIGTERM, and SIGKILL half a second later. Whatever a step
   leaves running is killed when it exits.
 - SIGINT, SIGTERM and SIGHUP stop the chains without showing errors, and keep the edits read so far.

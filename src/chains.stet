@@ -191,7 +191,7 @@ fn Capture.add_errors(edit self, bytes: [u8]) {
 fn Chains.end_step(edit self, at: Size, status: exec.ExitStatus) -> Ended? {
   var chain = @running.swap_remove(at) else panic("each command belongs to a chain")
   capture = @captures.swap_remove(at) else panic("each command has a capture")
-  if @problem(status, capture) is some(problem) {
+  if @problem(chain, status, capture) is some(problem) {
     return Ended { at, ending: :failed(@explain(chain, problem, capture.errors)), chain }
   }
 
@@ -201,7 +201,7 @@ fn Chains.end_step(edit self, at: Size, status: exec.ExitStatus) -> Ended? {
   Ended { at, chain, ending: :succeeded(output) }
 }
 
-fn Chains.problem(self, status: exec.ExitStatus, capture: Capture) -> Text? {
+fn Chains.problem(self, chain: Chain, status: exec.ExitStatus, capture: Capture) -> Text? {
   match capture.failure {
     some(:too_long) => return "printed more than {max_output_mib} MiB"
     some(:lost(cause)) => return "lost its output: {cause}"
@@ -209,7 +209,10 @@ fn Chains.problem(self, status: exec.ExitStatus, capture: Capture) -> Text? {
   }
 
   match status {
-    :exited(0) => none
+    :exited(0) => {
+      @check_output(chain, capture) catch cause { return "lost its output: {cause}" }
+      none
+    }
     :exited(code) => "failed with exit code {code}"
     :killed(signal) => "was killed by signal {signal}"
     :timed_out => "took longer than {@options.timeout}"
@@ -218,6 +221,12 @@ fn Chains.problem(self, status: exec.ExitStatus, capture: Capture) -> Text? {
     :not_runnable => "couldn't start, since sh can't be run"
     :failed(cause) => "couldn't start: {cause}"
   }
+}
+
+// A step can reach its output's file, and may have removed it or put something else in its place.
+fn Chains.check_output(self, chain: Chain, capture: Capture) {
+  found = @folder.open(chain.output())
+  if not found.stat().is_same_file(capture.output.stat()) { fail found.error(:changed) }
 }
 
 fn Chains.explain(self, chain: Chain, problem: Str, errors: [u8]) -> Text {
