@@ -1,4 +1,5 @@
 import exec { FakeExec, FakeStreams, Script, Scripts }
+import file_details
 import sim
 import system { Disks, FakeDisk }
 import ./messages { Edit }
@@ -106,4 +107,14 @@ test "an output that can't be saved gives its room back at once" {
   room = Fs.free_bytes
   Fs.max_file_size = 150_000
   expect chains.run_to_end().ending is :failed(_) and Fs.free_bytes == room
+}
+
+const workspace = "work/apply.de.small.7"
+
+test "a read-only folder goes with its workspace" {
+  var chains = chains_of(["wording"])
+  expect chains.start(0, preview, store_with(["a/b"])) is none
+  file_details.set_metadata(chains.folder, "{workspace}/design/a", mode: 0o555)
+  chains.remove_workspace(chains.run_to_end().chain)
+  expect io.list_names("state/work").is_empty()
 }
