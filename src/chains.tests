@@ -118,3 +118,40 @@ test "a read-only folder goes with its workspace" {
   chains.remove_workspace(chains.run_to_end().chain)
   expect io.list_names("state/work").is_empty()
 }
+
+// The owner's three bits of a mode.
+type Rights = Int where 0 <= it <= 7
+type Cleanup = after_chain | at_exit | at_next_start
+
+test "whatever modes a step leaves, its workspace goes and nothing outside it changes" (
+  rights: [Rights; 5],
+  cleanup: Cleanup,
+) {
+  var chains = chains_of(["wording"])
+  expect chains.start(0, preview, store_with(["a/b/c"])) is none
+
+  state = io.Folder.open_to_edit("state")
+  state.make_folders("outside/inner")
+  state.save("outside/inner/file", "mine")
+  file_details.make_symlink_below(state, "{workspace}/design/a/link", "outside")
+  file_details.make_hard_link_in(state, "outside/inner/file", "{workspace}/design/a/twin")
+  outside: List<Text> = ["outside/inner/file", "outside/inner", "outside"]
+  for path in outside { file_details.set_metadata(state, path, mode: 0o500) }
+  for at, path in ["/design/a/b/c", "/design/a/b", "/design/a", "/design", ""] {
+    file_details.set_metadata(state, "{workspace}{path}", mode: rights[at] << 6)
+  }
+
+  // The result can still be taken out, as the gallery does.
+  ended = chains.run_to_end()
+  expect ended.ending == :succeeded("{workspace}/0.output")
+  state.rename("{workspace}/0.output", "result", durable: false)
+
+  match cleanup {
+    :after_chain => chains.remove_workspace(ended.chain)
+    :at_exit => chains.close()
+    :at_next_start => _ = chains_of(["wording"])
+  }
+
+  expect not state.exists(workspace) and state.read_text("outside/inner/file") == "mine"
+  for path in outside { expect file_details.metadata_in(state, path)?.mode == 0o500 }
+}
