@@ -4,6 +4,8 @@
 //   work/NAME.REVISION/N.output   what step N printed, which is the next step's input
 import children
 import exec
+import file_details
+import file_trees
 import io
 import system
 import ./design { Revision }
@@ -59,6 +61,9 @@ const max_output_mib = 256
 
 // An error shows this much from the end of what the step wrote to standard error.
 const max_error_bytes = 16 << 10
+
+// The mode that lets a folder's owner list it and change it.
+const owner_rights = 0o700
 
 // `path` has to be the store's folder.
 pub fn Chains.open(path: Path, options: Options) -> Chains {
@@ -210,7 +215,7 @@ fn Chains.problem(self, chain: Chain, status: exec.ExitStatus, capture: Capture)
 
   match status {
     :exited(0) => {
-      @check_output(chain, capture) catch cause { return "lost its output: {cause}" }
+      @reclaim_output(chain, capture) catch cause { return "lost its output: {cause}" }
       none
     }
     :exited(code) => "failed with exit code {code}"
@@ -223,8 +228,10 @@ fn Chains.problem(self, chain: Chain, status: exec.ExitStatus, capture: Capture)
   }
 }
 
-// A step can reach its output's file, and may have removed it or put something else in its place.
-fn Chains.check_output(self, chain: Chain, capture: Capture) {
+// Makes sure that a step's output can be read and moved. The step may have removed the file, put
+// something else in its place, or made its folder read-only.
+fn Chains.reclaim_output(self, chain: Chain, capture: Capture) {
+  @make_writable("work/{chain.workspace()}")
   found = @folder.open(chain.output())
   if not found.stat().is_same_file(capture.output.stat()) { fail found.error(:changed) }
 }
@@ -246,8 +253,36 @@ pub fn Chains.close(edit self) {
   @remove_or_warn("work")
 }
 
-// A step may leave a folder that can't be removed. That harms no preview, because a workspace's
-// name is never used again.
+// A step may leave what can't be removed, such as another user's folder. That harms no preview,
+// because a workspace's name is never used again.
 fn Chains.remove_or_warn(self, path: Str) {
-  @folder.remove_tree(path, durable: false) catch e { Log.line("keepup: couldn't clean up: {e}") }
+  @force_remove(path) catch e { Log.line("keepup: couldn't clean up: {e}") }
+}
+
+fn Chains.force_remove(self, path: Str) {
+  @folder.remove_tree(path, durable: false) catch e {
+    if e.reason is not :denied or @folder.stat(path)?.kind is not some(:folder) { fail e }
+    @make_writable(path)
+    make_subfolders_writable(@path.inside(path) else panic("it's below the store's folder"))
+    @folder.remove_tree(path, durable: false)
+  }
+}
+
+// This follows no link below `top`. A file keeps its mode, since it may have another name outside.
+fn make_subfolders_writable(top: Path) {
+  file_trees.walk_to_edit(top, entry => {
+    // If this fails, the removal reports what's left.
+    if entry.event is :found(:folder) {
+      _ = FileControl.chmod_in(entry.folder, entry.name, owner_rights)
+    }
+
+    :enter
+  })
+}
+
+fn Chains.make_writable(self, path: Str) {
+  found = file_details.metadata_in(@folder, path) else return
+  if found.kind is :folder and (found.mode & owner_rights) != owner_rights {
+    file_details.set_metadata(@folder, path, mode: owner_rights)
+  }
 }
