@@ -10,7 +10,7 @@ import subprocess
 MAX_OUTPUT = 268_435_456
 
 
-def run(screens, steps, *options):
+def run(screens, steps, *options, **setup):
     """Builds each screen once, in a new preview folder."""
     project = {
         "screens": screens, "languages": ["en"], "sizes": ["s"], "reads": ["parts", "parts2"],
@@ -21,7 +21,7 @@ def run(screens, steps, *options):
     shutil.rmtree("out", ignore_errors=True)
     return subprocess.run(
         [os.environ["PROGRAM"], "project.json", "out", *options],
-        stdin=subprocess.DEVNULL, capture_output=True, text=True)
+        stdin=subprocess.DEVNULL, capture_output=True, text=True, **setup)
 
 
 def shown(screen, name):
@@ -95,6 +95,18 @@ def test_any_removal():
         assert shown("a", file).startswith(text), (steps, shown("a", file))
 
 
+def limit_open_files(limit):
+    return lambda: resource.setrlimit(resource.RLIMIT_NOFILE, (limit, limit))
+
+
+def test_too_many_jobs():
+    screens = [f"s{at}" for at in range(400)]
+    result = run(screens, {"draw": "echo ok"}, "--jobs", "300", preexec_fn=limit_open_files(1024))
+    assert result.returncode == 0, result.stderr
+    assert "keepup: --jobs is lowered to " in result.stderr
+    assert all(shown(screen, "preview.txt") == "ok\n" for screen in screens)
+
+
 # If keepup doesn't stop a printing loop, this keeps it from filling the disk.
 resource.setrlimit(resource.RLIMIT_FSIZE, (2 * MAX_OUTPUT, 2 * MAX_OUTPUT))
 
@@ -102,3 +114,4 @@ test_printing_loop()
 test_any_way_of_printing_too_much()
 test_removed_output()
 test_any_removal()
+test_too_many_jobs()
