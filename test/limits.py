@@ -107,6 +107,31 @@ def test_too_many_jobs():
     assert all(shown(screen, "preview.txt") == "ok\n" for screen in screens)
 
 
+def most_at_once(log):
+    changes = [line.startswith("started ") - line.startswith("built ") for line in log.splitlines()]
+    return max(itertools.accumulate(changes))
+
+
+def test_any_limit_on_open_files():
+    """Whatever the limit leaves over, every preview is built, and keepup says how many run."""
+    screens = [f"s{at}" for at in range(12)]
+    steps = {"words": "echo ok", "draw": "cat"}
+    taken = [os.open(os.devnull, os.O_RDONLY) for _ in range(100)]
+    for room, inherited in itertools.product([*range(40, 52), 80, 120], [[], taken]):
+        limit = limit_open_files(room + len(inherited))
+        result = run(screens, steps, "--jobs", "1000000", preexec_fn=limit, pass_fds=inherited)
+        assert result.returncode == 0, (room, len(inherited), result.stderr)
+        jobs = most_at_once(result.stdout)
+        if room == 120:
+            assert jobs == len(screens) and result.stderr == ""
+        else:
+            assert f"keepup: --jobs is lowered to {jobs}," in result.stderr
+
+    result = run(screens, steps, preexec_fn=limit_open_files(22))
+    assert result.returncode == 2 and "even for --jobs 1" in result.stderr, result.stderr
+    assert not os.path.exists("out/.keepup/design.json")
+
+
 # If keepup doesn't stop a printing loop, this keeps it from filling the disk.
 resource.setrlimit(resource.RLIMIT_FSIZE, (2 * MAX_OUTPUT, 2 * MAX_OUTPUT))
 
@@ -115,3 +140,4 @@ test_any_way_of_printing_too_much()
 test_removed_output()
 test_any_removal()
 test_too_many_jobs()
+test_any_limit_on_open_files()
