@@ -62,6 +62,12 @@ const max_output_mib = 256
 // An error shows this much from the end of what the step wrote to standard error.
 const max_error_bytes = 16 << 10
 
+// A running step keeps its output open, two pipes, and three handles on its processes.
+const open_files_per_chain = 6
+
+// What's open for a moment as a step is started, a revision is saved or a result is shown.
+const spare_open_files = 10
+
 // The mode that lets a folder's owner list it and change it.
 const owner_rights = 0o700
 
@@ -72,6 +78,21 @@ pub fn Chains.open(path: Path, options: Options) -> Chains {
   chains = Chains { options, path, folder: io.Folder.open_to_edit(path), commands }
   chains.remove_or_warn("work")
   chains
+}
+
+// Says how many of these chains the limit on open files has room for. It finds out by opening
+// files, since the limit doesn't tell how many this process has inherited.
+pub fn Chains.room_for(self, wanted: Int) -> Int {
+  var held = List<io.Folder>()
+  for room in 0..wanted {
+    while held.size < spare_open_files + (room + 1) * open_files_per_chain {
+      held.push(io.Folder.open_to_read(@path) catch io.Error { reason: :too_many, .. } {
+        return room
+      })
+    }
+  }
+
+  wanted
 }
 
 fn Chain.workspace(self) -> Text { "{@preview.name()}.{@revision}" }

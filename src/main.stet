@@ -83,6 +83,21 @@ fn read_import(arguments: Arguments, saved: Store) -> Edit {
   saved.replacement(io.Folder.open_to_read(source))
 }
 
+// Lowers --jobs if its chains would need more open files than this process may have.
+fn fit_jobs(jobs: schedule.Count, previews: Size, commands: Chains) -> schedule.Count {
+  claim if succeeds { result <= jobs }
+
+  wanted = min(jobs, previews)
+  room = commands.room_for(wanted)
+  if room == wanted { return jobs }
+  if room == 0 {
+    fail error.other("the limit on open files is too low, even for --jobs 1")
+  }
+
+  Log.line("keepup: --jobs is lowered to {room}, to stay within the limit on open files")
+  room
+}
+
 fn run(arguments: Arguments) -> u8 {
   plan = read_project(arguments.project.path())
   top = arguments.previews.path()
@@ -100,7 +115,8 @@ fn run(arguments: Arguments) -> u8 {
   chain_options = chains.Options { steps: plan.steps, project_folder, timeout: arguments.timeout }
   commands = Chains.open("{top}/{state_folder}", chain_options)
 
-  limits = schedule.Limits { jobs: arguments.jobs, max_stale: arguments.max_stale }
+  jobs = fit_jobs(arguments.jobs, names.size, commands)
+  limits = schedule.Limits { jobs, max_stale: arguments.max_stale }
   options = runner.Options { limits, nearly_done: arguments.nearly_done }
   var work = Runner.new(plan, saved, shown, commands, options)
   work.run(first_change)
