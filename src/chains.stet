@@ -5,7 +5,6 @@
 import children
 import exec
 import file_details
-import file_trees
 import io
 import system
 import ./design { Revision }
@@ -280,27 +279,31 @@ fn Chains.remove_or_warn(self, path: Str) {
   @force_remove(path) catch e { Log.line("keepup: couldn't clean up: {e}") }
 }
 
-fn Chains.force_remove(self, path: Str) {
-  @folder.remove_tree(path, durable: false) catch e {
-    if e.reason is not :denied or @folder.stat(path)?.kind is not some(:folder) { fail e }
-    @make_writable(path)
-    make_subfolders_writable(@path.inside(path) else panic("it's below the store's folder"))
-    @folder.remove_tree(path, durable: false)
+fn Chains.force_remove(self, top: Str) {
+  @folder.remove_tree(top, durable: false) catch io.Error { reason: :denied, .. } {
+    @make_removable(top)
+    @folder.remove_tree(top, durable: false)
   }
 }
 
-// This follows no link below `top`. A file keeps its mode, since it may have another name outside.
-fn make_subfolders_writable(top: Path) {
-  file_trees.walk_to_edit(top, entry => {
-    // If this fails, the removal reports what's left.
-    if entry.event is :found(:folder) {
-      _ = FileControl.chmod_in(entry.folder, entry.name, owner_rights)
+// Makes every folder in a tree writable. Each is also moved up to the top, so that however deep the
+// tree is, this needs no long paths and few open files.
+fn Chains.make_removable(self, top: Str) {
+  @make_writable(top)
+  var folders: List<Text> = [top]
+  while folders.pop() is some(parent) {
+    for entry in @folder.list(parent) {
+      if entry.stat.kind is not :folder { continue }
+      path = "{parent}/{entry.name}"
+      moved = "{top}/.removing.{entry.stat.inode}"
+      @make_writable(path)
+      @folder.rename(path, moved, durable: false)
+      folders.push(moved)
     }
-
-    :enter
-  })
+  }
 }
 
+// This follows no link. A file keeps its mode, since it may have another name outside.
 fn Chains.make_writable(self, path: Str) {
   found = file_details.metadata_in(@folder, path) else return
   if found.kind is :folder and (found.mode & owner_rights) != owner_rights {

@@ -155,3 +155,20 @@ test "whatever modes a step leaves, its workspace goes and nothing outside it ch
   expect not state.exists(workspace) and state.read_text("outside/inner/file") == "mine"
   for path in outside { expect file_details.metadata_in(state, path)?.mode == 0o500 }
 }
+
+test "a deep read-only tree goes even when only the spare files can be opened" {
+  var chains = chains_of(["wording"])
+  deepest = "{workspace}{"/a".repeat(60)}"
+  chains.folder.make_folders("{deepest}/b")
+  file_details.set_metadata(chains.folder, deepest, mode: 0o555)
+
+  var held = List<io.Folder>()
+  loop {
+    held.push(io.Folder.open_to_read("state") catch io.Error { reason: :too_many, .. } { break })
+  }
+
+  held.truncate(held.size - spare_open_files)
+  chains.close()
+  held.clear()
+  expect not io.exists("state/work")
+}
