@@ -14,7 +14,8 @@ None.
 7. No more chains run than I allowed, and a canceled one leaves no process behind.
 8. A preview that's called up to date was built without any file that I removed, by its own name or
    its folder's, and haven't written again.
-9. No line that's accepted makes a path both a file and a folder, and a refused line changes nothing.
+9. No line that's accepted makes a path both a file and a folder, and a refused line changes
+   nothing.
 
 ## Other rules that a user would notice
 - A preview that an edit doesn't affect keeps its revision, and counts as up to date.

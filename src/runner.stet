@@ -197,6 +197,7 @@ fn Runner.handle_input(edit self, input: Stdin.read) {
 fn Runner.apply(edit self, take message: messages.Message) {
   // A line that's refused changes nothing, not even the selection.
   claim if fails { identical(self, old self) }
+  claim if succeeds and (old message).change is not none { Store.revise returned _ }
 
   changed = if take message.change is some(change) { some(@store.revise(change)) } else { none }
   if message.select is some(screen) { @select(screen) }
