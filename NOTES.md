@@ -16,6 +16,10 @@ None.
    its folder's, and haven't written again.
 9. No line that's accepted makes a path both a file and a folder, and a refused line changes
    nothing.
+10. So long as I keep my promises about `reads` and `--warm`, reuse never changes a preview. It's
+    byte for byte what running every step afresh on its revision would give.
+11. Canceling one preview's chain never fails or strands another preview.
+12. Once keepup has settled, the kept outputs are within my limit.
 
 ## Other rules that a user would notice
 - A preview that an edit doesn't affect keeps its revision, and counts as up to date.
@@ -26,16 +30,16 @@ None.
   goes next. The count starts again whenever a chain starts while none is waiting like that.
 - Past the stale limit, a hung step keeps its job until `--timeout`, even if an edit mends it.
 - keepup waits while nobody reads its output. A step that's held up meanwhile may show a timeout.
-- A changed tool needs a restart, since each start is a new revision that rebuilds every preview. A
-  chain that's running as a tool changes may use both versions.
+- A changed tool needs a restart without `--warm`, since each start is a new revision that rebuilds
+  every preview. A chain that's running as a tool changes may use both versions.
 - A saved design in which a path is both a file and a folder still opens, and takes other edits.
-  Previews that read both show an error, and a line that writes either is refused while the other
-  stays. Removing the upper path takes both.
+  A preview shows an error if one of its steps would be given both, and a line that writes either
+  is refused while the other stays. Removing the upper path takes both.
 - `--import` discards earlier edits that the imported folder doesn't have. It skips hidden files,
   keeps no permissions, and refuses links and special files. Neither that folder nor the preview
   folder may be inside the other.
-- If the saved copy of a file is damaged or missing, the previews that read it show an error.
-  `--import` mends it, and so does writing the file again and restarting.
+- If the saved copy of a file is damaged or missing, a preview shows an error if it has to run a
+  step that's given that file. `--import` mends it, and so does writing it again and restarting.
 - A line that's refused makes no revision, selects nothing, and is reported on standard error.
 - An edit that leaves a file as it was makes a revision, but affects no preview.
 - A path in the design has at most 64 names, since a far deeper one would stall every preview.
@@ -43,7 +47,17 @@ None.
   is stale from the first edit that it doesn't show.
 - How far along a chain is goes by its steps' times in that preview's last success, or else in the
   last success of any preview. Until this run has had one, no chain is nearly done. Nor is one whose
-  step is late by more than a whole chain's time.
+  step is late by more than a whole chain's time. A step that this chain reused goes by its real
+  run's time instead, and a chain that's waiting for a run is as far into its step as that run is.
+- When a chain is canceled while others wait for its run, the run is stopped. Once its processes
+  have gone, the chain that has waited longest starts it again, with a new `--timeout`.
+- `PREVIEW_PROJECT` is one of the variables that make work the same, so after the project file moves
+  to another folder, `--warm` reuses nothing.
+- The disk has room for kept outputs while they take at most half of what would be free without
+  them. The oldest are dropped to stay within that, and to make room for what a step is printing.
+- The order in which kept outputs go is carried over by `--warm` too. A power cut may lose the
+  newest ones, whose steps then run again.
+- A start that's refused for its options, its project file or its folders discards no kept output.
 - An error takes the picture's place, and is tried again only after an edit that affects it or a
   restart. It has the last 16 KiB of the step's messages.
 - A step's messages on standard error don't count toward its 256 MiB, since they take no disk.
