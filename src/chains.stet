@@ -7,9 +7,9 @@ import exec
 import file_details
 import io
 import system
-import ./design { Revision }
+import ./design { Design }
 import ./pace { Timings }
-import ./project { Preview }
+import ./project { DesignPath, Preview }
 import ./store { Store }
 
 pub data Options {
@@ -21,7 +21,8 @@ pub data Options {
 
 pub data Chain {
   preview: Preview,
-  revision: Revision,
+  // The files that the preview reads, as they were when the chain started.
+  design: Frozen<Design>,
   step_began: MonotonicTime,
   // This has an entry for each step that has finished, so its size is the running step's position.
   timings: Timings = [],
@@ -94,7 +95,7 @@ pub fn Chains.room_for(self, wanted: Int) -> Int {
   wanted
 }
 
-fn Chain.workspace(self) -> Text { "{@preview.name()}.{@revision}" }
+fn Chain.workspace(self) -> Text { "{@preview.name()}.{@design.revision}" }
 fn Chain.design_folder(self) -> Text { "work/{@workspace()}/design" }
 fn Chain.output(self) -> Text { "work/{@workspace()}/{@timings.size}.output" }
 
@@ -105,9 +106,13 @@ pub fn Chains.start(edit self, at: Size, preview: Preview, source: Store) -> End
   claim before Chains.start_step(_, position, chain) {
     position == at
       and chain.preview == preview
-      and chain.revision == source.design.revision
-      and any Store.copy_files(from, copied, to) returned _ {
-        identical(from.design, source.design) and copied == preview and to == chain.design_folder()
+      and chain.design.revision == source.design.revision
+      and (every path: DesignPath {
+        chain.design.files.get(path)
+          == if preview.depends_on(path) { source.design.files.get(path) } else { none }
+      })
+      and any Store.copy_files(_, copied, to) returned _ {
+        identical(copied, chain.design.files) and to == chain.design_folder()
       }
   }
 
@@ -115,8 +120,9 @@ pub fn Chains.start(edit self, at: Size, preview: Preview, source: Store) -> End
   claim never uses files except [Store.copy_files, Chains.start_step]
   claim never uses programs except [Chains.start_step]
 
-  var chain = Chain { preview, revision: source.design.revision, step_began: Clock.monotonic() }
-  source.copy_files(preview, chain.design_folder()) catch e {
+  given = Frozen.of(source.design_for(preview))
+  var chain = Chain { preview, design: given, step_began: Clock.monotonic() }
+  source.copy_files(chain.design.files, chain.design_folder()) catch e {
     return Ended { at, chain, ending: :failed("its files couldn't be copied: {e}\n") }
   }
 
@@ -143,7 +149,7 @@ fn Chains.start_step(edit self, at: Size, take chain: Chain) -> Ended? {
       exec.Variable { name: "PREVIEW_SCREEN", value: chain.preview.screen },
       exec.Variable { name: "PREVIEW_LANGUAGE", value: chain.preview.language },
       exec.Variable { name: "PREVIEW_SIZE", value: chain.preview.size },
-      exec.Variable { name: "PREVIEW_REVISION", value: "{chain.revision}" },
+      exec.Variable { name: "PREVIEW_REVISION", value: "{chain.design.revision}" },
       exec.Variable { name: "PREVIEW_PROJECT", value: @options.project_folder },
     ],
   }

@@ -236,7 +236,7 @@ fn Runner.cancel_wasteful_chains(edit self) {
     is_nearly_done = @pace.is_nearly_done(at, chain.timings.size, now - chain.step_began)
     if @schedule.cancel_if_wasteful(at, is_nearly_done, now) {
       @chains.stop(at)
-      @report("canceled {chain.preview.name()} {chain.revision}")
+      @report("canceled {chain.preview.name()} {chain.design.revision}")
     }
   }
 }
@@ -268,7 +268,8 @@ fn Runner.finish(edit self, ended: Ended) {
 }
 
 fn Runner.show(edit self, ended: Ended, revision: design.Revision) {
-  require revision == ended.chain.revision, "a result is labeled with the revision of its files"
+  require revision == ended.chain.design.revision,
+    "a result is labeled with the revision of its files"
 
   name = ended.chain.preview.name()
   match ended.ending {

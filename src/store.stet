@@ -16,6 +16,8 @@ pub type Store {
   saved: Revision,
   stored: Set<Digest>,
   unsaved: Map<Digest, List<u8>> = Map(),
+  // Whether files/ has an earlier revision's contents too, which a running chain needed.
+  has_leftovers: Bool = false,
   // Every folder that has held a file in this run. Most edits name none, and so need no search.
   known_folders: Set<Text>,
 }
@@ -260,7 +262,8 @@ fn Store.read_intact(self, digest: Digest) -> List<u8>? {
 
 // Saves the latest revision. Those since the last save are skipped, so a burst of edits costs one
 // save. Whenever the power fails, design.json refers only to contents that are whole.
-pub fn Store.save(edit self) {
+// The contents of the earlier revisions in `in_use` stay, so that their files can still be copied.
+pub fn Store.save(edit self, in_use: [Frozen<Design>] = []) {
   claim identical(@design, old @design) and if succeeds { @saved == @design.revision }
 
   // Contents are only ever stored under their own digest, so a chain can't be given another's.
@@ -268,7 +271,11 @@ pub fn Store.save(edit self) {
     name == "design.json" or name == "files/{design.digest_of(contents)}"
   }
 
-  if @saved == @design.revision { return }
+  if @saved == @design.revision {
+    if @has_leftovers and in_use.is_empty() { @remove_old_contents(in_use) }
+    return
+  }
+
   needed = Set.of(@design.files.values())
   var written = List<Text>()
   for digest, contents in @unsaved {
@@ -283,32 +290,49 @@ pub fn Store.save(edit self) {
   @saved = @design.revision
   @stored = needed
   @unsaved.clear()
+  @remove_old_contents(in_use)
+}
 
+fn Store.remove_old_contents(edit self, in_use: [Frozen<Design>]) {
+  var wanted = Set<Digest>()
+  for earlier in in_use { wanted.extend(earlier.files.values()) }
+
+  @has_leftovers = false
   for name in @folder.list_names("files") {
-    if Digest.of(name) is some(digest) and @stored.has(digest) { continue }
-    @folder.remove("files/{name}", durable: false)
+    match Digest.of(name) {
+      some(digest) if @stored.has(digest) => {}
+      some(digest) if wanted.has(digest) => @has_leftovers = true
+      else => @folder.remove("files/{name}", durable: false)
+    }
   }
 }
 
-// Copies the files that a preview reads to `to`, a path below the store's folder. They're all of
-// the latest revision, and they aren't links, so nothing that a chain does to them reaches another.
-pub fn Store.copy_files(self, preview: Preview, to: Str) {
+// Returns the part of the latest revision that a preview reads.
+pub fn Store.design_for(self, preview: Preview) -> Design {
   require @saved == @design.revision
+  claim result.revision == @design.revision
+  claim every path: DesignPath {
+    result.files.get(path) == if preview.depends_on(path) { @design.files.get(path) } else { none }
+  }
 
-  // It copies only files that the preview reads, each with this revision's contents.
+  Design { revision: @design.revision, files: @design.files_for(preview) }
+}
+
+// Copies files to `to`, a path below the store's folder. They aren't links, so nothing that a chain
+// does to them reaches another.
+pub fn Store.copy_files(self, wanted: Map<DesignPath, Digest>, to: Str) {
+  // It copies only these files, each with the contents that its digest stands for.
   claim before io.Folder.save(_, target, contents, _) {
-    any path, digest in @design.files {
-      preview.depends_on(path) and design.digest_of(contents) == digest and target == "{to}/{path}"
+    any path, digest in wanted {
+      design.digest_of(contents) == digest and target == "{to}/{path}"
     }
   }
 
   // It fails unless it has copied them all.
   claim if succeeds {
-    every path, digest in @design.files {
-      if preview.depends_on(path) {
-        any io.Folder.save(_, target, contents, _) returned _ {
-          design.digest_of(contents) == digest and target == "{to}/{path}"
-        }
+    every path, digest in wanted {
+      any io.Folder.save(_, target, contents, _) returned _ {
+        design.digest_of(contents) == digest and target == "{to}/{path}"
       }
     }
   }
@@ -316,7 +340,7 @@ pub fn Store.copy_files(self, preview: Preview, to: Str) {
   claim never uses files except [files.read, io.Folder.make_folders, io.Folder.save]
 
   @folder.make_folders(to, durable: false)
-  given = @design.files_for(preview).entry_list()
+  given = wanted.entry_list()
   for at, entry in given {
     invariant every done in given[..at] {
       any io.Folder.save(_, target, written, _) returned _ {

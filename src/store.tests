@@ -13,9 +13,11 @@ fn writing(files: [(Str, Str)]) -> Edit {
 }
 
 // Lists what a chain would be given.
-fn Store.given(self) -> Text {
+fn Store.given(self) -> Text { @copied(@design_for(preview)) }
+
+fn Store.copied(self, wanted: Design) -> Text {
   @folder.remove_tree("copy")
-  @copy_files(preview, "copy")
+  @copy_files(wanted.files, "copy")
   var files = List<Text>()
   for entry in @folder.walk("copy", _ => true) {
     if entry.stat.kind is :folder { continue }
@@ -41,6 +43,23 @@ test "old contents are removed, and an undo brings them back" {
     store.save()
     expect store.given() == "a={text}" and io.list_names("state/files").size == 1
   }
+}
+
+test "an earlier revision's contents stay while they're in use, and no longer" {
+  var store = open()
+  _ = store.revise(writing([("a", "first"), ("b", "unread")]))
+  store.save()
+  earlier = Frozen.of(store.design_for(preview))
+  for text in ["second", "third"] {
+    _ = store.revise(writing([("a", text), ("b", text)]))
+    store.save([earlier])
+    store.save([earlier])
+    expect store.copied(earlier.value) == "a=first" and store.given() == "a={text}"
+    expect io.list_names("state/files").size == 2
+  }
+
+  store.save()
+  expect io.list_names("state/files") == [design.digest_of("third")]
 }
 
 test "revisions are numbered above those that are shown" {
