@@ -1,7 +1,8 @@
 // Runs the chains of commands. Each has a workspace of its own in the store's folder.
 //
-//   work/NAME.REVISION/design/    a copy of the files that it reads, and its working folder
-//   work/NAME.REVISION/N.output   what step N printed, which is the next step's input
+//   work/NAME.REVISION/design/     a copy of the files that it reads, and its working folder
+//   work/NAME.REVISION/N/design/   the same for step N alone, if that step is reusable
+//   work/NAME.REVISION/N.output    what step N printed, which is the next step's input
 import children
 import exec
 import file_details
@@ -11,6 +12,7 @@ import ./design { Design }
 import ./pace { Timings }
 import ./project { DesignPath, Preview }
 import ./store { Store }
+import ./work { Work }
 
 pub data Options {
   steps: project.Steps,
@@ -97,13 +99,14 @@ pub fn Chains.room_for(self, wanted: Int) -> Int {
 
 fn Chain.workspace(self) -> Text { "{@preview.name()}.{@design.revision}" }
 fn Chain.design_folder(self) -> Text { "work/{@workspace()}/design" }
+fn Chain.step_folder(self) -> Text { "work/{@workspace()}/{@timings.size}" }
 fn Chain.output(self) -> Text { "work/{@workspace()}/{@timings.size}.output" }
 
 // Starts a chain on the store's latest revision. If its files can't be copied, it ends at once.
 pub fn Chains.start(edit self, at: Size, preview: Preview, source: Store) -> Ended? {
-  // No command runs until all of its files have been copied, from the one revision that names its
-  // workspace.
-  claim before Chains.start_step(_, position, chain) {
+  // No command runs until the files have been copied, from the one revision that names the
+  // workspace. Only a chain of nothing but reusable steps, which get their own, does without them.
+  claim before Chains.start_step(_, position, chain, _) {
     position == at
       and chain.preview == preview
       and chain.design.revision == source.design.revision
@@ -111,50 +114,47 @@ pub fn Chains.start(edit self, at: Size, preview: Preview, source: Store) -> End
         chain.design.files.get(path)
           == if preview.depends_on(path) { source.design.files.get(path) } else { none }
       })
-      and any Store.copy_files(_, copied, to) returned _ {
-        identical(copied, chain.design.files) and to == chain.design_folder()
-      }
+      and Store.copy_files.calls.size <= 1
+      and ((every step in (old @options).steps { step.reads is not none })
+        or any Store.copy_files(_, copied, to) returned _ {
+          identical(copied, chain.design.files) and to == chain.design_folder()
+        })
   }
 
-  claim Store.copy_files.calls.size == 1
   claim never uses files except [Store.copy_files, Chains.start_step]
   claim never uses programs except [Chains.start_step]
 
   given = Frozen.of(source.design_for(preview))
   var chain = Chain { preview, design: given, step_began: Clock.monotonic() }
-  source.copy_files(chain.design.files, chain.design_folder()) catch e {
-    return Ended { at, chain, ending: :failed("its files couldn't be copied: {e}\n") }
+  if @options.steps.any(step => step.reads is none) {
+    source.copy_files(chain.design.files, chain.design_folder()) catch e {
+      return Ended { at, chain, ending: :failed("its files couldn't be copied: {e}\n") }
+    }
   }
 
-  @start_step(at, chain)
+  @start_step(at, chain, source)
 }
 
-fn Chains.start_step(edit self, at: Size, take chain: Chain) -> Ended? {
+// Lists what the store has to keep, since a reusable step's files are only copied when it runs.
+pub fn Chains.designs_in_use(self) -> List<Frozen<Design>> {
+  if @options.steps.all(step => step.reads is none) { return [] }
+  @running.map((_, chain) => chain.design)
+}
+
+fn Chains.start_step(edit self, at: Size, take chain: Chain, source: Store) -> Ended? {
+  step = @options.steps[chain.timings.size]
+  reusable = Work.of(step, chain.preview, chain.design.value, @options.project_folder)
+  if reusable is some(given) {
+    source.copy_files(given.files, "{chain.step_folder()}/design") catch e {
+      return Ended { at, chain, ending: :failed("its files couldn't be copied: {e}\n") }
+    }
+  }
+
   output = @folder.create_new(chain.output(), none) catch e {
     return Ended { at, ending: :failed(@explain(chain, "couldn't start: {e}", [])), chain }
   }
 
-  step = chain.timings.size
-  workspace: Path = "{@path}/work/{chain.workspace()}"
-  design_folder: Path = "{workspace}/design"
-  options = exec.Start {
-    input: if step == 0 { :discard } else { :file("{workspace}/{step - 1}.output", :read) },
-    output: :pipe,
-    error: :pipe,
-    folder: design_folder.any_links(),
-    // A step only counts as ended once all that it started has gone, even a daemon. So nothing
-    // from a canceled chain runs on beside the chain that takes its place.
-    group: :tree(0s),
-    env: [
-      exec.Variable { name: "PREVIEW_SCREEN", value: chain.preview.screen },
-      exec.Variable { name: "PREVIEW_LANGUAGE", value: chain.preview.language },
-      exec.Variable { name: "PREVIEW_SIZE", value: chain.preview.size },
-      exec.Variable { name: "PREVIEW_REVISION", value: "{chain.design.revision}" },
-      exec.Variable { name: "PREVIEW_PROJECT", value: @options.project_folder },
-    ],
-  }
-
-  started = exec.start(exec.any_program("sh", ["-c", @options.steps[step].run]), options)
+  started = exec.start(exec.any_program("sh", ["-c", step.run]), @start_options(chain, reusable))
   if not @commands.add(at, started, @options.timeout, exec.StopOptions { grace }) {
     panic("a preview has only one command running")
   }
@@ -165,18 +165,62 @@ fn Chains.start_step(edit self, at: Size, take chain: Chain) -> Ended? {
   none
 }
 
+fn Chains.start_options(self, chain: Chain, reusable: Work?) -> exec.Start {
+  step = chain.timings.size
+  workspace: Path = "{@path}/work/{chain.workspace()}"
+  folder: Path = if reusable is none { "{workspace}/design" } else { "{workspace}/{step}/design" }
+  exec.Start {
+    input: if step == 0 { :discard } else { :file("{workspace}/{step - 1}.output", :read) },
+    output: :pipe,
+    error: :pipe,
+    folder: folder.any_links(),
+    // A step only counts as ended once all that it started has gone, even a daemon. So nothing
+    // from a canceled chain runs on beside the chain that takes its place.
+    group: :tree(0s),
+    env: if reusable is some(given) { variables_of(given) } else { @all_variables(chain) },
+    // What a reusable step isn't given, it mustn't inherit from whoever started keepup.
+    settings: [
+      exec.unset("PREVIEW_SCREEN"),
+      exec.unset("PREVIEW_LANGUAGE"),
+      exec.unset("PREVIEW_SIZE"),
+      exec.unset("PREVIEW_REVISION"),
+    ],
+  }
+}
+
+fn Chains.all_variables(self, chain: Chain) -> List<exec.Variable> {
+  [
+    exec.Variable { name: "PREVIEW_SCREEN", value: chain.preview.screen },
+    exec.Variable { name: "PREVIEW_LANGUAGE", value: chain.preview.language },
+    exec.Variable { name: "PREVIEW_SIZE", value: chain.preview.size },
+    exec.Variable { name: "PREVIEW_REVISION", value: "{chain.design.revision}" },
+    exec.Variable { name: "PREVIEW_PROJECT", value: @options.project_folder },
+  ]
+}
+
+fn variables_of(given: Work) -> List<exec.Variable> {
+  var env: List<exec.Variable> = [
+    exec.Variable { name: "PREVIEW_PROJECT", value: given.project_folder },
+  ]
+
+  if given.screen is some(value) { env.push(exec.Variable { name: "PREVIEW_SCREEN", value }) }
+  if given.language is some(value) { env.push(exec.Variable { name: "PREVIEW_LANGUAGE", value }) }
+  if given.size is some(value) { env.push(exec.Variable { name: "PREVIEW_SIZE", value }) }
+  env
+}
+
 // Waits until a step writes or ends. Canceling this loses nothing.
 pub fn Chains.wait(edit self) { @commands.wait() }
 
 // Saves what the steps have written, and moves each chain whose step has ended on to its next one.
 // Returns a chain that has ended, if there is one.
-pub fn Chains.advance(edit self) -> Ended? {
+pub fn Chains.advance(edit self, source: Store) -> Ended? {
   while @commands.next() is some(event) {
     match event {
       :output(at, bytes) => if not @captures[at].add_output(bytes) { @commands.stop(at) }
       :error(at, bytes) => @captures[at].add_errors(bytes)
       :writable(_) => panic("nothing is sent to a step")
-      :exited(at, result) => if @end_step(at, result.status) is some(ended) { return ended }
+      :exited(at, result) => if @end_step(at, result.status, source) is some(ended) { return ended }
     }
   }
 
@@ -219,7 +263,7 @@ fn Capture.add_errors(edit self, bytes: [u8]) {
   if @errors.size > max_error_bytes { @errors.remove_range(0, @errors.size - max_error_bytes) }
 }
 
-fn Chains.end_step(edit self, at: Size, status: exec.ExitStatus) -> Ended? {
+fn Chains.end_step(edit self, at: Size, status: exec.ExitStatus, source: Store) -> Ended? {
   var chain = @running.swap_remove(at) else panic("each command belongs to a chain")
   capture = @captures.swap_remove(at) else panic("each command has a capture")
   if @problem(chain, status, capture) is some(problem) {
@@ -227,8 +271,10 @@ fn Chains.end_step(edit self, at: Size, status: exec.ExitStatus) -> Ended? {
   }
 
   output = chain.output()
-  chain.timings.push(Clock.monotonic() - chain.step_began)
-  if chain.timings.size < @options.steps.size { return @start_step(at, chain) }
+  time = Clock.monotonic() - chain.step_began
+  if @options.steps[chain.timings.size].reads is not none { @remove_or_warn(chain.step_folder()) }
+  chain.timings.push(time)
+  if chain.timings.size < @options.steps.size { return @start_step(at, chain, source) }
   Ended { at, chain, ending: :succeeded(output) }
 }
 

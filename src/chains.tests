@@ -37,9 +37,10 @@ fn store_with(paths: [project.DesignPath]) -> Store {
 }
 
 fn Chains.run_to_end(edit self) -> Ended {
+  source = Store.open(io.Folder.open_to_edit("state"), 0)
   loop {
     @wait()
-    if @advance() is some(ended) { return ended }
+    if @advance(source) is some(ended) { return ended }
   }
 }
 

@@ -19,7 +19,8 @@ pub type Steps = List<Step> where it.size > 0, "must list at least one step"
 
 type ShellLine = Text where not it.has(0), "can't hold a NUL"
 
-pub data Step { name: Name, run: ShellLine }
+// A step with its own `reads` is reusable: its output depends only on what it's given.
+pub data Step { name: Name, run: ShellLine, reads: List<Template>? = none }
 
 pub data Project {
   screens: Names,
@@ -34,7 +35,7 @@ pub data Project {
 pub Project is Json
 
 // A path in which {screen}, {language} and {size} stand for a preview's own.
-type Template = Text
+pub type Template = Text
   where is_template(it),
     "must be a relative path, whose only placeholders are \{screen}, \{language} and \{size}"
 
@@ -100,6 +101,11 @@ pub fn Project.previews(self) -> List<Preview> {
 }
 
 pub fn Preview.name(self) -> Text { "{@screen}.{@language}.{@size}" }
+
+// The preview as a reusable step sees it, with that step's list in place of the project's.
+pub fn Preview.with_reads(self, reads: [Template]) -> Preview {
+  Preview { ..self, inputs: reads.map(template => fill_in(template, @screen, @language, @size)) }
+}
 
 // Says that a path is somewhere inside a folder, going by whole names.
 pub spec fn is_below(path: [u8], folder: [u8]) -> Bool { (folder + ['/']).is_prefix_of(path) }

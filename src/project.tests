@@ -40,6 +40,9 @@ test "a mistake in the project is refused" {
     (`{"offer":`, `{"ofer":`),
     (`{"name": "wording", "run": "cat"}`, ""),
     (`"cat"`, `"c\u0000t"`),
+    (`"cat"`, `"cat", "reads": ["../theme"]`),
+    (`"cat"`, `"cat", "reads": ["{revision}"]`),
+    (`"cat"`, `"cat", "reads": "theme"`),
     (`"screen_reads"`, `"screen_read"`),
   )
   expect parse(sample.replace(right, wrong)) fails json.Error { .. }

@@ -131,7 +131,7 @@ fn Runner.play_round(edit self, take arrival: Arrival) {
   @cancel_wasteful_chains()
 
   // A revision is saved before it's built, so that a restart can't go back behind what's shown.
-  @store.save()
+  @store.save(@chains.designs_in_use())
   @start_chains()
 
   if @schedule.is_settled() and (not was_settled or @schedule.latest > previous) {
@@ -150,7 +150,7 @@ fn Runner.read_pipes(edit self, take first: Arrival) -> List<Ended> {
   deadline = Clock.monotonic() + reading_time
   var arrival = first, endings = List<Ended>()
   loop {
-    while @chains.advance() is some(ended) { endings.push(ended) }
+    while @chains.advance(@store) is some(ended) { endings.push(ended) }
     @handle_input(arrival.input)
     if arrival.is_quiet or Clock.monotonic() >= deadline { return endings }
     arrival = @wait(reading_time / 10)

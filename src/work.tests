@@ -1,0 +1,33 @@
+const preview = Preview { screen: "a", language: "en", size: "s", inputs: [] }
+
+fn design_with(paths: [DesignPath]) -> Design {
+  Design { revision: 1, files: Map.of(paths, path => (path, design.digest_of(path))) }
+}
+
+fn work_for(reads: Str, given: Design) -> Work? {
+  plan = project.parse(
+    `{"screens": ["a"], "languages": ["en"], "sizes": ["s"], "reads": [], "extension": "txt",`
+      + `"steps": [{"name": "draw", "run": "cat"`
+      + reads
+      + "}]}"
+  )
+  Work.of(plan.steps[0], preview, given, "/project")
+}
+
+// Lists the step's variables, with a dash for each that it doesn't get, and then its files.
+fn given_for(reads: Str) -> Text {
+  given = design_with(["screens/a", "words/en", "theme/ink", "theme/en/font", "themes"])
+  work = work_for(`, "reads": ` + reads, given) else panic("it has a list")
+  "{work.screen else "-"}.{work.language else "-"}.{work.size else "-"} {work.files.keys().join(" ")}"
+}
+
+test given_for {
+  `[]`                                    => "-.-.- "
+  `["theme"]`                             => "-.-.- theme/ink theme/en/font"
+  `["screens", "notes"]`                  => "-.-.- screens/a"
+  `["screens/{screen}"]`                  => "a.-.- screens/a"
+  `["theme/{language}", "sizes/{size}"]`  => "-.en.s theme/en/font"
+  `["{screen}.{language}.{size}", "the"]` => "a.en.s "
+}
+
+expect work_for("", design_with(["theme"])) is none
