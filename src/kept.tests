@@ -1,0 +1,120 @@
+import system { Disks, FakeDisk }
+import ./design
+
+with Fs, Disk, Disks, FileInfo, FileControl = FakeDisk.new()
+
+fn open(limit: Mib = 1) -> Kept { Kept.open(io.Folder.open_or_create("state"), limit) }
+
+fn key_of(name: Str) -> Digest { design.digest_of(name) }
+
+// An output is its one-letter name, repeated.
+fn Kept.make(edit self, name: Str, size: Size) {
+  @folder.save("printed", name.repeat(size), durable: false)
+  @keep(key_of(name), "printed", 1ms * size)
+  @folder.remove("printed", durable: false)
+}
+
+// Reuses an output, and returns its size.
+fn Kept.fetch(edit self, name: Str) -> Size? {
+  time = @reuse(key_of(name), "taken")
+  expect @folder.exists("taken") == (time is not none)
+  if time is none { return none }
+  text = @folder.read_text("taken")
+  @folder.remove("taken", durable: false)
+  expect text == name.repeat(text.size) and time == 1ms * text.size
+  text.size
+}
+
+fn kept_files() -> List<Text> {
+  Fs.files.keys().filter(path => path.starts_with("state/kept/"))
+}
+
+fn kept_bytes() -> Int { kept_files().sum(path => max(Fs.files[path].size, 4096)) }
+
+test "an output that's larger than the limit isn't kept, and drops no other" {
+  var kept = open()
+  kept.make("a", 1 << 20)
+  kept.make("b", (1 << 20) + 1)
+  expect kept.fetch("a") == 1 << 20 and kept.fetch("b") is none
+}
+
+test "a small output counts as 4 KiB" {
+  var kept = open()
+  kept.make("a", (1 << 20) - 8192)
+  for name in ["b", "c"] { kept.make(name, 0) }
+  expect kept_files().size == 3
+  kept.make("d", 1)
+  expect kept.fetch("a") is none and kept.fetch("b") == 0 and kept.fetch("d") == 1
+}
+
+test "the limit may be 0, or more than any disk" {
+  var kept = open(each(0, Int.max_value()))
+  kept.make("a", 0)
+  expect (kept.fetch("a") is none) == (kept.limit == 0)
+}
+
+test "kept outputs leave half of the disk free, and the oldest make way" {
+  var kept = open()
+  Fs.free_bytes = 500_000
+  for name in ["a", "b", "c"] { kept.make(name, 50_000) }
+  kept.make("d", 100_000)
+  kept.make("e", 240_000)
+  expect ["a", "b", "c", "d", "e"].map(name => kept.fetch(name))
+    == [none, 50_000, 50_000, 100_000, none]
+}
+
+test "whatever becomes of a kept file, nothing else is reused in its place" (damaged: List<u8>?) {
+  var kept = open()
+  kept.make("a", 2)
+  file = kept_files()[0]
+  if damaged is some(contents) { Fs.files[file] = contents } else { io.remove_tree("state/kept") }
+  expect (kept.fetch("a") is not none) == (damaged?.utf8() == "aa")
+  kept.make("a", 2)
+  expect kept.fetch("a") == 2 and kept_files().size == 1
+}
+
+test "whichever change to the disk fails, what's kept is whole and within the limit" {
+  var kept = open()
+  for name in ["a", "b"] { kept.make(name, 400_000) }
+  io.save("state/next", "c".repeat(400_000))
+  Fs.failing_changes = [each(0..12)]
+  kept.keep(key_of("c"), "next", 400s)
+  Fs.failing_changes = []
+  expect kept_bytes() <= 1 << 20 and kept.fetch("b") == 400_000
+  expect kept.fetch("c") is none | some(400_000)
+}
+
+table Sample | size: Size {
+  a          | 0
+  b          | 5000
+  c          | 300_000
+  d          | 400_000
+  e          | 740_000
+  f          | 1_100_000
+}
+
+type Action = make(Sample) | reuse(Sample)
+type Actions = List<Action> where it.size <= 16
+
+test "the output that was least recently made or reused goes first" (actions: Actions) {
+  var kept = open(), oldest_first = List<Sample>()
+  for action in actions {
+    match action {
+      :make(sample) => {
+        kept.make(sample.name, sample.size)
+        if sample.size > 1 << 20 { continue }
+        oldest_first = oldest_first.filter(other => other != sample) + [sample]
+      }
+      :reuse(sample) => {
+        expect (kept.fetch(sample.name) == sample.size) == oldest_first.has(sample)
+        if oldest_first.find(sample) is some(at) { oldest_first.push(oldest_first.remove(at)) }
+      }
+    }
+
+    while oldest_first.sum(sample => max(sample.size, 4096)) > 1 << 20 {
+      _ = oldest_first.remove(0)
+    }
+
+    expect kept_bytes() == oldest_first.sum(sample => max(sample.size, 4096))
+  }
+}
