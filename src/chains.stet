@@ -8,11 +8,13 @@ import exec
 import file_details
 import io
 import system
-import ./design { Design }
+import ./design { Design, Digest }
+import ./kept { Kept }
 import ./pace { Timings }
 import ./project { DesignPath, Preview }
 import ./store { Store }
 import ./work { Work }
+import ./outputs
 
 pub data Options {
   steps: project.Steps,
@@ -34,6 +36,12 @@ pub data Chain {
 pub type Ending = succeeded(output: Text) | failed(message: Text)
 pub data Ended { at: Size, chain: Chain, ending: Ending }
 
+// A chain took this step's output without running it.
+pub data Reuse { preview: Text, revision: design.Revision, step: Text }
+
+// A step whose processes are alive. It has a key if its output may be reused.
+type Run { key: Digest?, capture: Capture, is_canceled: Bool = false }
+
 // What a running step has written. It comes through pipes and not straight into files, because many
 // commands exit with 0 even if a full disk cut their output short.
 type Capture {
@@ -51,8 +59,12 @@ pub type Chains {
   path: Path,
   pub readonly folder: io.Folder,
   pub readonly running: Map<Size, Chain> = Map(),
-  captures: Map<Size, Capture> = Map(),
+  runs: Map<Size, Run> = Map(),
   commands: children.Children<Size>,
+  kept: Kept,
+  // What has happened, and hasn't been handed to the caller yet.
+  endings: Deque<Ended> = Deque(),
+  reuses: List<Reuse> = [],
 }
 
 // How long a command has to clean up, between SIGTERM and SIGKILL.
@@ -74,10 +86,11 @@ const spare_open_files = 10
 const owner_rights = 0o700
 
 // `path` has to be the store's folder.
-pub fn Chains.open(path: Path, options: Options) -> Chains {
+pub fn Chains.open(path: Path, options: Options, take kept_outputs: Kept) -> Chains {
   // Steps get their input from files, so they need no room to queue it.
   commands = children.Children<Size>.new(0)
-  chains = Chains { options, path, folder: io.Folder.open_to_edit(path), commands }
+  folder = io.Folder.open_to_edit(path)
+  chains = Chains { options, path, folder, commands, kept: kept_outputs }
   chains.remove_or_warn("work")
   chains
 }
@@ -101,12 +114,15 @@ fn Chain.workspace(self) -> Text { "{@preview.name()}.{@design.revision}" }
 fn Chain.design_folder(self) -> Text { "work/{@workspace()}/design" }
 fn Chain.step_folder(self) -> Text { "work/{@workspace()}/{@timings.size}" }
 fn Chain.output(self) -> Text { "work/{@workspace()}/{@timings.size}.output" }
+fn Chain.last_output(self) -> Text { "work/{@workspace()}/{@timings.size - 1}.output" }
 
-// Starts a chain on the store's latest revision. If its files can't be copied, it ends at once.
+// Starts a chain on the store's latest revision. If its files can't be copied, it ends at once. Any
+// other ending comes from `advance`, even if every step is reused, so that the caller attends to
+// its pipes between one batch of chains and the next.
 pub fn Chains.start(edit self, at: Size, preview: Preview, source: Store) -> Ended? {
   // No command runs until the files have been copied, from the one revision that names the
   // workspace. Only a chain of nothing but reusable steps, which get their own, does without them.
-  claim before Chains.start_step(_, position, chain, _) {
+  claim before Chains.proceed(_, position, chain, _) {
     position == at
       and chain.preview == preview
       and chain.design.revision == source.design.revision
@@ -121,18 +137,23 @@ pub fn Chains.start(edit self, at: Size, preview: Preview, source: Store) -> End
         })
   }
 
-  claim never uses files except [Store.copy_files, Chains.start_step]
-  claim never uses programs except [Chains.start_step]
+  claim never uses files except [Store.copy_files, io.Folder.make_folders, Chains.proceed]
+  claim never uses programs except [Chains.proceed]
 
   given = Frozen.of(source.design_for(preview))
   var chain = Chain { preview, design: given, step_began: Clock.monotonic() }
-  if @options.steps.any(step => step.reads is none) {
-    source.copy_files(chain.design.files, chain.design_folder()) catch e {
-      return Ended { at, chain, ending: :failed("its files couldn't be copied: {e}\n") }
+  {
+    if @options.steps.any(step => step.reads is none) {
+      source.copy_files(chain.design.files, chain.design_folder())
+    } else {
+      @folder.make_folders("work/{chain.workspace()}", durable: false)
     }
+  } catch e {
+    return Ended { at, chain, ending: :failed("its files couldn't be copied: {e}\n") }
   }
 
-  @start_step(at, chain, source)
+  @proceed(at, chain, source)
+  none
 }
 
 // Lists what the store has to keep, since a reusable step's files are only copied when it runs.
@@ -141,28 +162,66 @@ pub fn Chains.designs_in_use(self) -> List<Frozen<Design>> {
   @running.map((_, chain) => chain.design)
 }
 
-fn Chains.start_step(edit self, at: Size, take chain: Chain, source: Store) -> Ended? {
-  step = @options.steps[chain.timings.size]
-  reusable = Work.of(step, chain.preview, chain.design.value, @options.project_folder)
+// Moves a chain on past the steps whose outputs are kept, until it has to run one or has ended.
+fn Chains.proceed(edit self, at: Size, take chain: Chain, source: Store) {
+  while @options.steps.get(chain.timings.size) is some(step) {
+    reusable = Work.of(step, chain.preview, chain.design.value, @options.project_folder)
+    key = @key_of(chain, reusable)
+    if key is some(known) and @kept.reuse(known, chain.output()) is some(time) {
+      @count_as_reused(edit chain, time)
+    } else {
+      return @start_step(at, chain, reusable, key, source)
+    }
+  }
+
+  @end(at, chain, :succeeded(chain.last_output()))
+}
+
+// Returns none if the step has to run in any case.
+fn Chains.key_of(self, chain: Chain, reusable: Work?) -> Digest? {
+  if @kept.limit == 0 { return none }
+  given = try reusable
+  if chain.timings.is_empty() { return given.key(design.digest_of([])) }
+  given.key(outputs.digest(@folder, chain.last_output()) catch io.Error(_) { return none })
+}
+
+fn Chains.count_as_reused(edit self, edit chain: Chain, time: Duration) {
+  step = @options.steps[chain.timings.size].name
+  @reuses.push(Reuse { preview: chain.preview.name(), revision: chain.design.revision, step })
+  chain.timings.push(time)
+}
+
+fn Chains.end(edit self, at: Size, take chain: Chain, take ending: Ending) {
+  @endings.push_back(Ended { at, chain, ending })
+}
+
+fn Chains.start_step(
+  edit self,
+  at: Size,
+  take chain: Chain,
+  reusable: Work?,
+  key: Digest?,
+  source: Store,
+) {
   if reusable is some(given) {
     source.copy_files(given.files, "{chain.step_folder()}/design") catch e {
-      return Ended { at, chain, ending: :failed("its files couldn't be copied: {e}\n") }
+      return @end(at, chain, :failed("its files couldn't be copied: {e}\n"))
     }
   }
 
   output = @folder.create_new(chain.output(), none) catch e {
-    return Ended { at, ending: :failed(@explain(chain, "couldn't start: {e}", [])), chain }
+    return @end(at, chain, :failed(@explain(chain, "couldn't start: {e}", [])))
   }
 
-  started = exec.start(exec.any_program("sh", ["-c", step.run]), @start_options(chain, reusable))
+  command = exec.any_program("sh", ["-c", @options.steps[chain.timings.size].run])
+  started = exec.start(command, @start_options(chain, reusable))
   if not @commands.add(at, started, @options.timeout, exec.StopOptions { grace }) {
     panic("a preview has only one command running")
   }
 
   chain.step_began = Clock.monotonic()
   @running[at] = chain
-  @captures[at] = Capture { output }
-  none
+  @runs[at] = Run { key, capture: Capture { output } }
 }
 
 fn Chains.start_options(self, chain: Chain, reusable: Work?) -> exec.Start {
@@ -212,29 +271,36 @@ fn variables_of(given: Work) -> List<exec.Variable> {
 // Waits until a step writes or ends. Canceling this loses nothing.
 pub fn Chains.wait(edit self) { @commands.wait() }
 
+// Says that `advance` has an ending to return, which `wait` wouldn't wake up for.
+pub fn Chains.has_endings(self) -> Bool { not @endings.is_empty() }
+
 // Saves what the steps have written, and moves each chain whose step has ended on to its next one.
 // Returns a chain that has ended, if there is one.
 pub fn Chains.advance(edit self, source: Store) -> Ended? {
   while @commands.next() is some(event) {
     match event {
-      :output(at, bytes) => if not @captures[at].add_output(bytes) { @commands.stop(at) }
-      :error(at, bytes) => @captures[at].add_errors(bytes)
+      :output(at, bytes) => if not @runs[at].capture.add_output(bytes, edit @kept) {
+        @commands.stop(at)
+      }
+      :error(at, bytes) => @runs[at].capture.add_errors(bytes)
       :writable(_) => panic("nothing is sent to a step")
-      :exited(at, result) => if @end_step(at, result.status, source) is some(ended) { return ended }
+      :exited(at, result) => @end_step(at, result.status, source)
     }
   }
 
-  none
+  @endings.pop_front()
 }
 
+pub fn Chains.take_reuses(edit self) -> List<Reuse> { replace(edit @reuses, []) }
+
 // Returns false if the output can't be saved.
-fn Capture.add_output(edit self, bytes: [u8]) -> Bool {
+fn Capture.add_output(edit self, bytes: [u8], edit spare: Kept) -> Bool {
   if @failure is not none { return false }
   @printed += bytes.size
   if @printed > max_output_mib << 20 {
     @discard_output(:too_long)
   } else {
-    add_leaving_room(@output, bytes) catch e { @discard_output(:lost(e)) }
+    add_leaving_room(@output, bytes, edit spare) catch e { @discard_output(:lost(e)) }
   }
 
   @failure is none
@@ -248,11 +314,11 @@ fn Capture.discard_output(edit self, take failure: OutputFailure) {
 }
 
 // An output may take up to half of the room on the disk. So a step that never stops printing fails
-// while edits, errors and other previews can still be saved.
-fn add_leaving_room(output: io.File, bytes: [u8]) {
-  if Disk.free_space(output.handle) is :ok(free)
+// while edits, errors and other previews can still be saved. Kept outputs give up their room first.
+fn add_leaving_room(output: io.File, bytes: [u8], edit spare: Kept) {
+  while Disk.free_space(output.handle) is :ok(free)
       and output.size() + bytes.size > free - bytes.size {
-    fail output.error(:too_large)
+    if not spare.drop_oldest() { fail output.error(:too_large) }
   }
 
   output.add(bytes)
@@ -263,19 +329,24 @@ fn Capture.add_errors(edit self, bytes: [u8]) {
   if @errors.size > max_error_bytes { @errors.remove_range(0, @errors.size - max_error_bytes) }
 }
 
-fn Chains.end_step(edit self, at: Size, status: exec.ExitStatus, source: Store) -> Ended? {
+fn Chains.end_step(edit self, at: Size, status: exec.ExitStatus, source: Store) {
   var chain = @running.swap_remove(at) else panic("each command belongs to a chain")
-  capture = @captures.swap_remove(at) else panic("each command has a capture")
-  if @problem(chain, status, capture) is some(problem) {
-    return Ended { at, ending: :failed(@explain(chain, problem, capture.errors)), chain }
+  run = @runs.swap_remove(at) else panic("each command has a run")
+  time = Clock.monotonic() - chain.step_began
+  if @problem(chain, status, run.capture) is some(problem) {
+    return @end(at, chain, :failed(@explain(chain, problem, run.capture.errors)))
   }
 
-  output = chain.output()
-  time = Clock.monotonic() - chain.step_began
   if @options.steps[chain.timings.size].reads is not none { @remove_or_warn(chain.step_folder()) }
+  if run.key is some(key) { @kept.keep(key, chain.output(), time) }
+
+  // A step may have just exited by itself when its chain is canceled.
+  if run.is_canceled {
+    return @end(at, chain, :failed(@explain(chain, "was stopped", [])))
+  }
+
   chain.timings.push(time)
-  if chain.timings.size < @options.steps.size { return @start_step(at, chain, source) }
-  Ended { at, chain, ending: :succeeded(output) }
+  @proceed(at, chain, source)
 }
 
 fn Chains.problem(self, chain: Chain, status: exec.ExitStatus, capture: Capture) -> Text? {
@@ -313,7 +384,10 @@ fn Chains.explain(self, chain: Chain, problem: Str, errors: [u8]) -> Text {
 }
 
 // Begins to stop a chain. `advance` reports it as failed once its processes have gone.
-pub fn Chains.stop(edit self, at: Size) { @commands.stop(at) }
+pub fn Chains.stop(edit self, at: Size) {
+  @runs[at].is_canceled = true
+  @commands.stop(at)
+}
 
 pub fn Chains.remove_workspace(self, chain: Chain) { @remove_or_warn("work/{chain.workspace()}") }
 
@@ -321,7 +395,7 @@ pub fn Chains.remove_workspace(self, chain: Chain) { @remove_or_warn("work/{chai
 pub fn Chains.close(edit self) {
   @commands.stop_all()
   @running.clear()
-  @captures.clear()
+  @runs.clear()
   @remove_or_warn("work")
 }
 

@@ -23,9 +23,9 @@ const preview = Preview { screen: "apply", language: "de", size: "small", inputs
 
 // Each step's name is also its command.
 fn chains_of(names: [project.Name]) -> Chains {
-  io.make_folders("state")
+  kept_outputs = Kept.open(io.Folder.open_or_create("state"), 1)
   steps = names.map(name => Step { name, run: name })
-  Chains.open("state", Options { steps, project_folder: "/project", timeout: 1m })
+  Chains.open("state", Options { steps, project_folder: "/project", timeout: 1m }, kept_outputs)
 }
 
 fn store_with(paths: [project.DesignPath]) -> Store {

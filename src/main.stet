@@ -8,6 +8,7 @@ import json
 import sockets
 import ./chains { Chains }
 import ./gallery { Gallery }
+import ./kept { Kept }
 import ./messages { Edit }
 import ./runner { Runner }
 import ./store { Store }
@@ -24,6 +25,7 @@ data Arguments {
   nearly_done: pace.Percent = 75,  // let an outdated chain finish if it's this far along
   max_stale: StaleLimit = 5s,      // or if its preview has been stale for this long
   timeout: Timeout = 1m,           // the time limit for each step
+  keep_mib: kept.Mib = 1024,       // how much output to keep for reuse, or 0 to run every step
 }
 
 Arguments is cli.Cli {
@@ -33,6 +35,7 @@ Arguments is cli.Cli {
   nearly_done as "--nearly-done PERCENT"
   max_stale as "--max-stale DURATION"
   timeout as "--timeout DURATION"
+  keep_mib as "--keep-mib N"
 }
 
 type StaleLimit = Duration where it >= 0s, "can't be negative"
@@ -113,7 +116,8 @@ fn run(arguments: Arguments) -> u8 {
 
   project_folder = folder_of(arguments.project.path())
   chain_options = chains.Options { steps: plan.steps, project_folder, timeout: arguments.timeout }
-  commands = Chains.open("{top}/{state_folder}", chain_options)
+  kept_outputs = Kept.open(folder.subfolder(state_folder), arguments.keep_mib)
+  commands = Chains.open("{top}/{state_folder}", chain_options, kept_outputs)
 
   jobs = fit_jobs(arguments.jobs, names.size, commands)
   limits = schedule.Limits { jobs, max_stale: arguments.max_stale }

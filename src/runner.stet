@@ -19,6 +19,9 @@ pub data Options { limits: schedule.Limits, nearly_done: pace.Percent }
 // How often the loop looks at the time while there's work to do. It sleeps when there's none.
 const tick = 100ms
 
+// While chains end without running a step, the loop waits just long enough to look at its pipes.
+const glance = 1ms
+
 // The page lists every preview, so it's written at most this often while they're changing.
 const page_interval = 250ms
 
@@ -109,7 +112,7 @@ fn Runner.keep_up(edit self) {
   // first chain on.
   while @is_input_open or not @schedule.is_settled() {
     is_idle = @schedule.is_settled() and not @gallery.has_lingering()
-    arrival = @wait(if is_idle { forever } else { tick })
+    arrival = @wait(if is_idle { forever } else if @chains.has_endings() { glance } else { tick })
     if tasks.is_canceled() { return }
 
     // A signal takes effect between rounds, so that the schedule and the gallery always agree.
@@ -151,6 +154,10 @@ fn Runner.read_pipes(edit self, take first: Arrival) -> List<Ended> {
   var arrival = first, endings = List<Ended>()
   loop {
     while @chains.advance(@store) is some(ended) { endings.push(ended) }
+    for reuse in @chains.take_reuses() {
+      @report("reused {reuse.preview} {reuse.revision} {reuse.step}")
+    }
+
     @handle_input(arrival.input)
     if arrival.is_quiet or Clock.monotonic() >= deadline { return endings }
     arrival = @wait(reading_time / 10)

@@ -1,4 +1,5 @@
 // What a reusable step is given. Its output depends on nothing else, apart from its input.
+import json { Json }
 import ./design { Design, Digest }
 import ./project { DesignPath, Name, Preview, Step }
 
@@ -12,6 +13,8 @@ pub data Work {
   size: Name?,
   files: Map<DesignPath, Digest>,
 }
+
+Work is Json
 
 // Returns none for a step that has no `reads`. `given` has the files that the preview reads.
 pub fn Work.of(step: Step, preview: Preview, given: Design, project_folder: Str) -> Work? {
@@ -39,4 +42,11 @@ pub fn Work.of(step: Step, preview: Preview, given: Design, project_folder: Str)
 
 fn if_named(reads: [project.Template], placeholder: Str, value: Name) -> Name? {
   if reads.any(template => template.contains(placeholder)) { value } else { none }
+}
+
+// Two runs have the same key just when they're the same work. The order of a design's files depends
+// on how it was edited, so that's left out.
+pub fn Work.key(self, input: Digest) -> Digest {
+  in_order = Map.of_pairs(@files.map((path, digest) => (path, digest)).sorted())
+  design.digest_of(input + json.encode(Work { ..self, files: in_order }))
 }

@@ -31,3 +31,35 @@ test given_for {
 }
 
 expect work_for("", design_with(["theme"])) is none
+
+test "any difference in what a step is given makes it other work, but the files' order doesn't" {
+  files = design_with(["a", "b"]).files
+  work = Work {
+    name: "draw",
+    run: "cat",
+    project_folder: "/project",
+    screen: "a",
+    language: none,
+    size: none,
+    files,
+  }
+
+  input = design.digest_of("")
+  expect Work { ..work, files: design_with(["b", "a"]).files }.key(input) == work.key(input)
+
+  variants = [
+    work,
+    Work { ..work, name: "drawc", run: "at" },
+    Work { ..work, name: "paint" },
+    Work { ..work, run: "cat " },
+    Work { ..work, project_folder: "/other" },
+    Work { ..work, screen: none },
+    Work { ..work, screen: none, language: "a" },
+    Work { ..work, screen: none, size: "a" },
+    Work { ..work, files: design_with(["a"]).files },
+    Work { ..work, files: Map.of_pairs([("a", files["a"]), ("c", files["b"])]) },
+    Work { ..work, files: Map.of_pairs([("a", files["b"]), ("b", files["a"])]) },
+  ]
+  keys = variants.flat_map(variant => [variant.key(input), variant.key(files["a"])])
+  expect Set.of(keys).size == 2 * variants.size
+}

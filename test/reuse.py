@@ -1,6 +1,7 @@
 #!/usr/bin/env python3
 """Runs reusable steps through the built program, $PROGRAM, and a real shell."""
 import collections
+import glob
 import itertools
 import json
 import os
@@ -60,6 +61,14 @@ class Keepup:
         print(json.dumps({"write": {path: text}}), file=self.process.stdin)
         return self.settle()
 
+    def reuses(self):
+        return sum(line.startswith("reused ") for line in self.log)
+
+    def expect_theme(self, theme, revision):
+        for preview in self.previews:
+            assert shown(preview) == [*preview.split("."), theme], (preview, shown(preview))
+            assert shown(preview, "revision") == [str(revision)], preview
+
     def close(self):
         self.process.stdin.close()
         return self.process.wait()
@@ -69,6 +78,68 @@ def shown(preview, name="preview.txt"):
     return read(f"out/{preview}/{name}").split()
 
 
+def test_theme_and_undo():
+    keepup = Keepup("--jobs", "1")
+    assert keepup.settle() == [4, 8, 8] and keepup.reuses() == 4
+    keepup.expect_theme("red", 1)
+    assert keepup.edit("theme", "blue\n") == [0, 0, 8] and keepup.reuses() == 16
+    keepup.expect_theme("blue", 2)
+    assert keepup.edit("theme", "red\n") == [0, 0, 0] and keepup.reuses() == 24
+    keepup.expect_theme("red", 3)
+    assert [line for line in keepup.log if " a.en.s " in line] == [
+        "started a.en.s 3", "reused a.en.s 3 wording", "reused a.en.s 3 layout",
+        "reused a.en.s 3 drawing", "built a.en.s 3",
+    ]
+    assert keepup.close() == 0
+
+
+def test_nothing_kept():
+    keepup = Keepup("--keep-mib", "0")
+    for revision, theme in enumerate(["red", "blue", "red"], 1):
+        runs = keepup.settle() if revision == 1 else keepup.edit("theme", f"{theme}\n")
+        assert runs == [8, 8, 8] and keepup.reuses() == 0
+        keepup.expect_theme(theme, revision)
+    assert keepup.close() == 0
+
+
+def test_same_output_from_other_files():
+    keepup = Keepup("--jobs", "1")
+    keepup.settle()
+    assert keepup.edit("words/de", "de\n# note\n") == [2, 0, 0]
+    assert keepup.log[0] == "revision 2 affects 4 previews"
+    for preview in keepup.previews:
+        assert shown(preview) == [*preview.split("."), "red"]
+        assert shown(preview, "revision") == ["2" if ".de." in preview else "1"]
+    assert keepup.close() == 0
+
+
+def test_failures_are_not_kept():
+    keepup = Keepup()
+    keepup.settle()
+    for theme, drawings in [("BAD", 8), ("red", 0), ("BAD", 8)]:
+        assert keepup.edit("theme", f"{theme}\n") == [0, 0, drawings]
+    for preview in keepup.previews:
+        assert read(f"out/{preview}/error.txt").startswith("drawing failed with exit code 3")
+    assert keepup.close() == 1
+
+
+def test_limit():
+    for size, expected in [(409_600, [1, 0, 1, 0, 1]), (2 << 20, [1, 1, 1, 1, 1])]:
+        steps = [("drawing", ["theme"], f"cat theme; head -c {size} /dev/zero")]
+        keepup = Keepup("--keep-mib", "1", steps=steps, names=("a", "en", "s"))
+        assert keepup.settle() == [1]
+        for theme, runs in zip(["blue", "red", "green", "red", "blue"], expected):
+            assert keepup.edit("theme", f"{theme}\n") == [runs] and keepup.reuses() == 1 - runs
+            assert read("out/a.en.s/preview.txt") == f"{theme}\n" + "\0" * size
+            assert sum(map(os.path.getsize, glob.glob("out/.keepup/kept/*"))) <= 1 << 20
+        assert keepup.close() == 0
+
+
+def test_wrong_limit():
+    for limit in ["-1", "1.5", "1M", "lots", ""]:
+        assert Keepup("--keep-mib", limit).close() == 2 and not os.path.exists("out"), limit
+
+
 def test_private_folder():
     look = "find . -type f; touch mine; env | grep -o '^PREVIEW_[A-Z]*' | sort"
     steps = [
@@ -76,8 +147,8 @@ def test_private_folder():
         ("second", ["words/{language}", "notes"], look),
         ("third", None, "cat; ls"),
     ]
-    keepup = Keepup(steps=steps, env={"PREVIEW_SIZE": "xl", "PREVIEW_REVISION": "9"})
-    assert keepup.settle() == [8, 8, 8]
+    keepup = Keepup("--jobs", "1", steps=steps, env={"PREVIEW_SIZE": "xl", "PREVIEW_REVISION": "9"})
+    assert keepup.settle() == [8, 2, 8]
     assert shown("a.en.s") == [
         "./words/en", "PREVIEW_LANGUAGE", "PREVIEW_PROJECT",
         "left", "screens", "sizes", "theme", "words",
