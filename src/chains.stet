@@ -40,7 +40,13 @@ pub data Ended { at: Size, chain: Chain, ending: Ending }
 pub data Reuse { preview: Text, revision: design.Revision, step: Text }
 
 // A step whose processes are alive. It has a key if its output may be reused.
-type Run { key: Digest?, capture: Capture, is_canceled: Bool = false }
+type Run {
+  key: Digest?,
+  capture: Capture,
+  // The other chains that need the same work, in the order that they came to it.
+  waiters: List<Size> = [],
+  is_canceled: Bool = false,
+}
 
 // What a running step has written. It comes through pipes and not straight into files, because many
 // commands exit with 0 even if a full disk cut their output short.
@@ -53,7 +59,7 @@ type Capture {
 
 type OutputFailure = too_long | lost(io.Error)
 
-// A chain is known by its preview's position.
+// A chain is known by its preview's position. Each running one has a run, or waits for another's.
 pub type Chains {
   options: Options,
   path: Path,
@@ -162,16 +168,15 @@ pub fn Chains.designs_in_use(self) -> List<Frozen<Design>> {
   @running.map((_, chain) => chain.design)
 }
 
-// Moves a chain on past the steps whose outputs are kept, until it has to run one or has ended.
+// Moves a chain on past the steps whose outputs are kept, until it runs one, waits or has ended.
 fn Chains.proceed(edit self, at: Size, take chain: Chain, source: Store) {
   while @options.steps.get(chain.timings.size) is some(step) {
     reusable = Work.of(step, chain.preview, chain.design.value, @options.project_folder)
-    key = @key_of(chain, reusable)
-    if key is some(known) and @kept.reuse(known, chain.output()) is some(time) {
-      @count_as_reused(edit chain, time)
-    } else {
-      return @start_step(at, chain, reusable, key, source)
-    }
+    key = @key_of(chain, reusable) else return @start_step(at, chain, reusable, none, source)
+    if @runner_of(key) is some(runner) { return @wait_for(runner, at, chain) }
+    time =
+      @kept.reuse(key, chain.output()) else return @start_step(at, chain, reusable, key, source)
+    @count_as_reused(edit chain, time)
   }
 
   @end(at, chain, :succeeded(chain.last_output()))
@@ -183,6 +188,21 @@ fn Chains.key_of(self, chain: Chain, reusable: Work?) -> Digest? {
   given = try reusable
   if chain.timings.is_empty() { return given.key(design.digest_of([])) }
   given.key(outputs.digest(@folder, chain.last_output()) catch io.Error(_) { return none })
+}
+
+// A run that's being stopped counts too, so that its work doesn't start again beside it.
+fn Chains.runner_of(self, key: Digest) -> Size? {
+  for at, run in @runs {
+    if run.key == key { return at }
+  }
+
+  none
+}
+
+fn Chains.wait_for(edit self, runner: Size, at: Size, take chain: Chain) {
+  chain.step_began = @running[runner].step_began
+  @running[at] = chain
+  @runs[runner].waiters.push(at)
 }
 
 fn Chains.count_as_reused(edit self, edit chain: Chain, time: Duration) {
@@ -330,23 +350,52 @@ fn Capture.add_errors(edit self, bytes: [u8]) {
 }
 
 fn Chains.end_step(edit self, at: Size, status: exec.ExitStatus, source: Store) {
-  var chain = @running.swap_remove(at) else panic("each command belongs to a chain")
   run = @runs.swap_remove(at) else panic("each command has a run")
+  var chain = @take_chain(at), waiting = List<(Size, Chain)>()
+  for waiter in run.waiters { waiting.push((waiter, @take_chain(waiter))) }
+
   time = Clock.monotonic() - chain.step_began
   if @problem(chain, status, run.capture) is some(problem) {
-    return @end(at, chain, :failed(@explain(chain, problem, run.capture.errors)))
+    ending = Ending.failed(@explain(chain, problem, run.capture.errors))
+    @end(at, chain, ending)
+
+    // A cancel says nothing about the work, so the first to have waited starts it again.
+    for (waiter, other) in take waiting {
+      if run.is_canceled { @proceed(waiter, other, source) } else { @end(waiter, other, ending) }
+    }
+
+    return
   }
 
+  // All the copies are made before any next step starts, which could change the original.
   if @options.steps[chain.timings.size].reads is not none { @remove_or_warn(chain.step_folder()) }
+  for edit other in waiting { @hand_over(chain.output(), edit other.1, time) }
   if run.key is some(key) { @kept.keep(key, chain.output(), time) }
 
   // A step may have just exited by itself when its chain is canceled.
   if run.is_canceled {
-    return @end(at, chain, :failed(@explain(chain, "was stopped", [])))
+    @end_stopped(at, chain)
+  } else {
+    chain.timings.push(time)
+    @proceed(at, chain, source)
   }
 
-  chain.timings.push(time)
-  @proceed(at, chain, source)
+  for (waiter, other) in take waiting { @proceed(waiter, other, source) }
+}
+
+fn Chains.take_chain(edit self, at: Size) -> Chain {
+  @running.swap_remove(at) else panic("the chain is running")
+}
+
+// This doesn't go through the kept outputs, since the output may be too large to keep. If the copy
+// fails, the chain stays at its step, and gets the output as it would have without waiting.
+fn Chains.hand_over(edit self, output: Str, edit chain: Chain, time: Duration) {
+  outputs.duplicate(@folder, output, chain.output()) catch io.Error(_) { return }
+  @count_as_reused(edit chain, time)
+}
+
+fn Chains.end_stopped(edit self, at: Size, take chain: Chain) {
+  @end(at, chain, :failed(@explain(chain, "was stopped", [])))
 }
 
 fn Chains.problem(self, chain: Chain, status: exec.ExitStatus, capture: Capture) -> Text? {
@@ -385,8 +434,14 @@ fn Chains.explain(self, chain: Chain, problem: Str, errors: [u8]) -> Text {
 
 // Begins to stop a chain. `advance` reports it as failed once its processes have gone.
 pub fn Chains.stop(edit self, at: Size) {
-  @runs[at].is_canceled = true
-  @commands.stop(at)
+  if edit @runs.get(at) is some(run) {
+    run.is_canceled = true
+    @commands.stop(at)
+  } else {
+    for _, edit run in @runs { run.waiters.retain(waiter => waiter != at) }
+    chain = @take_chain(at)
+    @end_stopped(at, chain)
+  }
 }
 
 pub fn Chains.remove_workspace(self, chain: Chain) { @remove_or_warn("work/{chain.workspace()}") }

@@ -79,7 +79,7 @@ def shown(preview, name="preview.txt"):
 
 
 def test_theme_and_undo():
-    keepup = Keepup("--jobs", "1")
+    keepup = Keepup()
     assert keepup.settle() == [4, 8, 8] and keepup.reuses() == 4
     keepup.expect_theme("red", 1)
     assert keepup.edit("theme", "blue\n") == [0, 0, 8] and keepup.reuses() == 16
@@ -103,7 +103,7 @@ def test_nothing_kept():
 
 
 def test_same_output_from_other_files():
-    keepup = Keepup("--jobs", "1")
+    keepup = Keepup()
     keepup.settle()
     assert keepup.edit("words/de", "de\n# note\n") == [2, 0, 0]
     assert keepup.log[0] == "revision 2 affects 4 previews"
@@ -135,6 +135,16 @@ def test_limit():
         assert keepup.close() == 0
 
 
+def test_waiting_for_what_is_too_large_to_keep():
+    steps = [("wording", [], f"head -c {2 << 20} /dev/zero")]
+    keepup = Keepup("--keep-mib", "1", steps=steps, names=("a", "en de", "s l"))
+    assert keepup.settle() == [1] and keepup.reuses() == 3 and keepup.close() == 0
+
+    # Each preview has a file of its own.
+    write("out/a.en.s/preview.txt", "mine")
+    assert all(read(f"out/{name}/preview.txt") == "\0" * (2 << 20) for name in keepup.previews[1:])
+
+
 def test_wrong_limit():
     for limit in ["-1", "1.5", "1M", "lots", ""]:
         assert Keepup("--keep-mib", limit).close() == 2 and not os.path.exists("out"), limit
@@ -147,7 +157,7 @@ def test_private_folder():
         ("second", ["words/{language}", "notes"], look),
         ("third", None, "cat; ls"),
     ]
-    keepup = Keepup("--jobs", "1", steps=steps, env={"PREVIEW_SIZE": "xl", "PREVIEW_REVISION": "9"})
+    keepup = Keepup(steps=steps, env={"PREVIEW_SIZE": "xl", "PREVIEW_REVISION": "9"})
     assert keepup.settle() == [8, 2, 8]
     assert shown("a.en.s") == [
         "./words/en", "PREVIEW_LANGUAGE", "PREVIEW_PROJECT",
