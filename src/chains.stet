@@ -29,7 +29,10 @@ pub data Chain {
   design: Frozen<Design>,
   step_began: MonotonicTime,
   // This has an entry for each step that has finished, so its size is the running step's position.
+  // A reused step has the time of its real run.
   timings: Timings = [],
+  // Just the reused steps' entries, by position.
+  reused: Map<Size, Duration> = Map(),
 }
 
 // `output` is a path below the store's folder.
@@ -208,6 +211,7 @@ fn Chains.wait_for(edit self, runner: Size, at: Size, take chain: Chain) {
 fn Chains.count_as_reused(edit self, edit chain: Chain, time: Duration) {
   step = @options.steps[chain.timings.size].name
   @reuses.push(Reuse { preview: chain.preview.name(), revision: chain.design.revision, step })
+  chain.reused[chain.timings.size] = time
   chain.timings.push(time)
 }
 

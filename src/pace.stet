@@ -21,8 +21,16 @@ pub fn Pace.record(edit self, preview: Size, timings: Timings) {
 }
 
 // `step` is the position of the step that's running, and `elapsed` is how long it has run.
-pub fn Pace.is_nearly_done(self, preview: Size, step: Size, elapsed: Duration) -> Bool {
-  usual = @by_preview.get(preview) else @latest else return false
+// `reused` has the real runs' times of the steps that this chain has reused, by position.
+pub fn Pace.is_nearly_done(
+  self,
+  preview: Size,
+  step: Size,
+  elapsed: Duration,
+  reused: Map<Size, Duration> = Map(),
+) -> Bool {
+  var usual = copy (@by_preview.get(preview) else @latest else return false)
+  for position, time in reused { usual[position] = time }
   whole = total(usual)
 
   // A step that's late by more than a whole chain's time may be stuck, however far along it is.

@@ -21,3 +21,12 @@ test "a preview goes by its own timings, or else by the last chain's, or else is
   expect not pace.is_nearly_done(0, 0, 1s)
   expect pace.is_nearly_done(2, 0, 1s)
 }
+
+test "a reused step counts as having taken the time of its real run" {
+  var pace = Pace.new(75)
+  pace.record(0, [1s, 1s])
+  expect not pace.is_nearly_done(0, 1, 0s)
+  expect pace.is_nearly_done(0, 1, 0s, Map.of_pairs([(0, 3s)]))
+  expect pace.is_nearly_done(0, 1, 500ms)
+  expect not pace.is_nearly_done(0, 1, 500ms, Map.of_pairs([(0, 100ms)]))
+}

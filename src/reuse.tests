@@ -7,7 +7,7 @@ import sockets
 import system
 import tasks
 import unix
-import server/scenarios { HostProcess, main_host, start_command, write_file }
+import server/scenarios { HostProcess, becomes_true, main_host, start_command, write_file }
 import ./main as keepup
 
 // A step's `run` is its name and how many milliseconds it takes.
@@ -63,17 +63,18 @@ Notebook is Witness {
 
 with Witness = Notebook {}
 
-// Prints its input, and then each of its files up to any #. It fails if one says BAD, and ignores
-// SIGTERM if one says stubborn.
+// Prints its input, and then each of its files up to any #. It fails if one says BAD, ignores
+// SIGTERM if one says stubborn, and takes ten times as long if one says slow.
 fn run_step() -> u8 {
   (name, some(digits)) = Env.args()[1].cut(' ') else panic("it has a time")
-  time = 1ms * (digits.to_int() else panic("it's a number"))
+  usual_time = 1ms * (digits.to_int() else panic("it's a number"))
   input = io.read_stdin().utf8_lossy()
   paths = io.walk(".", _ => true).filter(entry => entry.stat.kind is :file).map(entry => entry.name)
   texts = paths.map(path => io.read_text(system.any_path(path)))
   work = "{name} {input} {paths} {texts} {Env.get("PREVIEW_REVISION") else ""}"
   Witness.note(Visit { pid: Process.pid(), step: name, work })
 
+  time = if texts.has("slow") { usual_time * 10 } else { usual_time }
   if texts.has("stubborn") {
     _ = sockets.ignore_signals([:term], () => tasks.sleep(time))
   } else {
@@ -107,6 +108,10 @@ fn write(process: HostProcess, file: File, text: Str) {
 }
 
 fn pause(time: Duration) { _ = tasks.sleep(time) }
+
+fn settle_at(process: HostProcess, revision: Int) {
+  expect becomes_true(5m, () => process.stdout().ends_with("settled at revision {revision}\n"))
+}
 
 fn finish(process: HostProcess) -> Int? {
   process.close_input()
@@ -186,5 +191,62 @@ test "a canceled chain's finished steps are kept, and the one that was stopped i
     write(process, :theme, "blue")
     expect finish(process) == 0 and reported(process, "reused") == ["a.en.s 2 wording"]
     expect ["wording", "layout", "drawing"].map(name => runs_of(name)) == [1, 2, 1]
+  })
+}
+
+fn two_steps(first: Duration, second: Duration) -> Plan {
+  Plan {
+    sizes: ["s"],
+    steps: [step("first", first, [`screens/{screen}`]), step("second", second, ["theme"])],
+  }
+}
+
+test "later chains go by the time that a reused step's real run took" with scenarios {
+  sim.set_max_delay(0ms)
+  (delay, built) = each((1250ms, "1 2 3 4"), (750ms, "1 2 4"))
+  with_plan(two_steps(1500ms, 500ms), () => {
+    process = start("--nearly-done 50 --max-stale 1h")
+    settle_at(process, 1)
+    write(process, :theme, "blue")
+    settle_at(process, 2)
+    expect reported(process, "reused") == ["a.en.s 2 first"]
+
+    write(process, :a, "one")
+    pause(delay)
+    write(process, :a, "two")
+    expect finish(process) == 0
+    expect reported(process, "built").join(" ").replace("a.en.s ", "") == built
+  })
+}
+
+test "a chain that has just reused a long run is nearly done" with scenarios {
+  (screen, canceled) = each(("slow", 0), ("quick", 1))
+  with_plan(two_steps(400ms, 1s), () => {
+    write_file("design/screens/a", screen)
+    process = start("--max-stale 1h")
+    settle_at(process, 1)
+    write(process, :a, "other")
+    settle_at(process, 2)
+
+    process.type_text(`{"write":{"screens/a":"` + screen + `","theme":"blue"}}` + "\n")
+    pause(200ms)
+    write(process, :theme, "green")
+    expect finish(process) == 0 and reported(process, "canceled").size == canceled
+  })
+}
+
+test "a chain that waits is as far along as the run that it waits for" with scenarios {
+  with_plan(Plan { steps: three_steps(4s) }, () => {
+    process = start("--nearly-done 50 --max-stale 1h")
+    settle_at(process, 1)
+
+    // The second preview's chain is canceled early, and its next one joins the first one's run.
+    write(process, :a, "new")
+    pause(2s)
+    write(process, :l, "one")
+    pause(1s)
+    write(process, :l, "two")
+    expect finish(process) == 0 and reported(process, "canceled") == ["a.en.l 2"]
+    expect reported(process, "built").has("a.en.l 3")
   })
 }

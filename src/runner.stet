@@ -240,7 +240,8 @@ fn Runner.cancel_wasteful_chains(edit self) {
 
   now = Clock.monotonic()
   for at, chain in copy @chains.running {
-    is_nearly_done = @pace.is_nearly_done(at, chain.timings.size, now - chain.step_began)
+    elapsed = now - chain.step_began
+    is_nearly_done = @pace.is_nearly_done(at, chain.timings.size, elapsed, chain.reused)
     if @schedule.cancel_if_wasteful(at, is_nearly_done, now) {
       @chains.stop(at)
       @report("canceled {chain.preview.name()} {chain.design.revision}")
