@@ -23,7 +23,7 @@ const preview = Preview { screen: "apply", language: "de", size: "small", inputs
 
 // Each step's name is also its command.
 fn chains_of(names: [project.Name]) -> Chains {
-  kept_outputs = Kept.open(io.Folder.open_or_create("state"), 1)
+  kept_outputs = Kept.open(io.Folder.open_or_create("state"), 1, is_warm: false)
   steps = names.map(name => Step { name, run: name })
   Chains.open("state", Options { steps, project_folder: "/project", timeout: 1m }, kept_outputs)
 }

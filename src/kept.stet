@@ -1,6 +1,8 @@
-// Keeps the outputs of reusable steps in the store's folder, each under the key of its work.
+// Keeps the outputs of reusable steps in the store's folder, each under the key of its work. All
+// that a later run needs to know is in a file's name. Nothing is synced, since a file that a power
+// cut has damaged no longer matches its digest.
 //
-//   kept/KEY   what a successful run printed
+//   kept/KEY.DIGEST.MICROSECONDS.LAST_USE   what a successful run printed
 import io
 import sorted { SortedMap }
 import system
@@ -27,12 +29,61 @@ pub type Mib = Int where it >= 0
 
 fn Output.cost(self) -> Int { max(@size, 4 << 10) }
 
-// `folder` has to be the store's.
-pub fn Kept.open(take folder: io.Folder, limit: Mib) -> Kept {
-  claim if succeeds { result.limit == min(limit * 1024 * 1024, Int.max_value()) }
+fn Output.path(self, key: Digest) -> Text { "kept/{key}.{@digest}.{@time.micros()}.{@last_use}" }
 
-  folder.remove_tree("kept")
-  Kept { folder, limit: limit.saturating_mul(1 << 20) }
+// Returns none for anything that isn't a kept output.
+fn read_entry(entry: io.Entry) -> (Digest, Output)? {
+  [key, digest, micros, last_use] = entry.name.split('.').list() else return none
+  output = Output {
+    size: try Size.of(entry.stat.size),
+    time: 1us * try micros.parse_digits(10),
+    digest: try Digest.of(digest),
+    last_use: try Size.of(try last_use.parse_digits(10)),
+  }
+
+  known = try Digest.of(key)
+  if entry.stat.kind is not :file or output.path(known) != "kept/{entry.name}" { return none }
+  (known, output)
+}
+
+// `folder` has to be the store's. What earlier runs kept is only taken over if `is_warm`.
+pub fn Kept.open(take folder: io.Folder, limit: Mib, is_warm: Bool) -> Kept {
+  claim if succeeds { result.limit == min(limit * 1024 * 1024, Int.max_value()) }
+  claim if succeeds and not is_warm { result.by_key.is_empty() }
+
+  var kept = Kept { folder, limit: limit.saturating_mul(1 << 20) }
+  kept.folder.remove_tree("discarded", durable: false)
+  found = kept.folder.stat("kept") else return kept
+  if is_warm and found.kind is :folder {
+    kept.take_over()
+  } else {
+    // They go in one step, so that a crash can't leave some for a later start with --warm.
+    kept.folder.rename("kept", "discarded")
+    kept.folder.remove_tree("discarded", durable: false)
+  }
+
+  kept
+}
+
+fn Kept.take_over(edit self) {
+  var found = List<(Digest, Output)>()
+  for entry in @folder.list("kept") {
+    if read_entry(entry) is some(output) {
+      found.push(output)
+    } else {
+      @folder.remove_tree("kept/{entry.name}", durable: false)
+    }
+  }
+
+  // A power cut may bring back a dropped file, whose key or place in the order was used again.
+  for (key, output) in found.sorted_by(((_, output)) => output.last_use) {
+    @drop(key)
+    if output.last_use >= @next_use and @make_room(output.cost(), @limit) {
+      @add(key, output)
+    } else {
+      @folder.remove(output.path(key), durable: false)
+    }
+  }
 }
 
 // Keeps a copy of a run's output, if there's room. A chain can do without, so this never fails.
@@ -48,7 +99,7 @@ fn Kept.try_to_keep(edit self, key: Digest, path: Str, time: Duration) {
   if not @make_room(output.cost(), @room()) { return }
 
   @folder.make_folders("kept", durable: false)
-  outputs.duplicate(@folder, path, "kept/{key}")
+  outputs.duplicate(@folder, path, output.path(key))
   @add(key, output)
 }
 
@@ -87,14 +138,22 @@ pub fn Kept.reuse(edit self, key: Digest, path: Str) -> Duration? {
     return none
   }
 
-  @forget(key)
-  @add(key, Output { ..output, last_use: @next_use })
+  @mark_as_used(key, output) catch _ {}  // It keeps its old place in the order.
   output.time
+}
+
+fn Kept.mark_as_used(edit self, key: Digest, output: Output) {
+  proved require @by_key.get(key) == output
+
+  renewed = Output { ..output, last_use: @next_use }
+  @folder.rename(output.path(key), renewed.path(key), durable: false)
+  @forget(key)
+  @add(key, renewed)
 }
 
 fn Kept.copy_intact(self, key: Digest, output: Output, path: Str) -> Bool {
   {
-    outputs.duplicate(@folder, "kept/{key}", path)
+    outputs.duplicate(@folder, output.path(key), path)
     outputs.digest(@folder, path) == output.digest
   } catch io.Error(_) {
     false
@@ -110,8 +169,8 @@ pub fn Kept.drop_oldest(edit self) -> Bool {
 
 // An output counts toward the limit until its file has gone.
 fn Kept.drop(edit self, key: Digest) {
-  if not @by_key.has(key) { return }
-  @folder.remove_tree("kept/{key}", durable: false)
+  output = @by_key.get(key) else return
+  @folder.remove_tree(output.path(key), durable: false)
   @forget(key)
 }
 

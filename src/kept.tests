@@ -3,7 +3,9 @@ import ./design
 
 with Fs, Disk, Disks, FileInfo, FileControl = FakeDisk.new()
 
-fn open(limit: Mib = 1) -> Kept { Kept.open(io.Folder.open_or_create("state"), limit) }
+fn open(limit: Mib = 1, is_warm: Bool = true) -> Kept {
+  Kept.open(io.Folder.open_or_create("state"), limit, is_warm)
+}
 
 fn key_of(name: Str) -> Digest { design.digest_of(name) }
 
@@ -63,11 +65,15 @@ test "kept outputs leave half of the disk free, and the oldest make way" {
     == [none, 50_000, 50_000, 100_000, none]
 }
 
-test "whatever becomes of a kept file, nothing else is reused in its place" (damaged: List<u8>?) {
+test "whatever becomes of a kept file, nothing else is reused in its place" (
+  damaged: List<u8>?,
+  is_restarted: Bool,
+) {
   var kept = open()
   kept.make("a", 2)
   file = kept_files()[0]
   if damaged is some(contents) { Fs.files[file] = contents } else { io.remove_tree("state/kept") }
+  if is_restarted { kept = open() }
   expect (kept.fetch("a") is not none) == (damaged?.utf8() == "aa")
   kept.make("a", 2)
   expect kept.fetch("a") == 2 and kept_files().size == 1
@@ -84,6 +90,47 @@ test "whichever change to the disk fails, what's kept is whole and within the li
   expect kept.fetch("c") is none | some(400_000)
 }
 
+test "a lower limit holds from the start, and drops the least recently used" {
+  var kept = open(4)
+  for name in ["a", "b", "c"] { kept.make(name, 400_000) }
+  expect kept.fetch("a") == 400_000
+  kept.make("d", 2_000_000)
+
+  kept = open(1)
+  expect kept_bytes() == 800_000 and kept.fetch("a") == 400_000 and kept.fetch("c") == 400_000
+  _ = open(0)
+  expect kept_files().is_empty()
+}
+
+test "a warm start removes what isn't a kept output, or would be a second one for its work" {
+  var kept = open()
+  kept.make("a", 2)
+  file = kept_files()[0]
+  stem = file.trim_suffix(".0")
+  twin = file.replace(key_of("a"), key_of("b"))
+  for path in ["{file}.tmp", "{stem}.00", "{stem}.1/inner", "{stem}.2", twin, "state/kept/x"] {
+    Fs.files[path] = copy "aa".bytes
+  }
+
+  kept = open()
+  expect kept_files().size == kept.by_key.size == kept.by_use.size and kept.fetch("a") == 2
+}
+
+test "a power cut during a plain start leaves all of the kept outputs or none" {
+  var kept = open()
+  for name in ["a", "b"] { kept.make(name, 2) }
+  io.sync_tree("state")
+  Fs.power_loss_after = each(0..8)
+  var has_started = true
+  _ = open(is_warm: false) catch _ { has_started = false }
+  Disk.restart(each(0..8))
+
+  kept = open()
+  found = ["a", "b"].count(name => kept.fetch(name) is not none)
+  expect found == 0 or (found == 2 and not has_started)
+  expect not io.exists("state/discarded")
+}
+
 table Sample | size: Size {
   a          | 0
   b          | 5000
@@ -93,7 +140,7 @@ table Sample | size: Size {
   f          | 1_100_000
 }
 
-type Action = make(Sample) | reuse(Sample)
+type Action = make(Sample) | reuse(Sample) | restart_warm | restart
 type Actions = List<Action> where it.size <= 16
 
 test "the output that was least recently made or reused goes first" (actions: Actions) {
@@ -108,6 +155,11 @@ test "the output that was least recently made or reused goes first" (actions: Ac
       :reuse(sample) => {
         expect (kept.fetch(sample.name) == sample.size) == oldest_first.has(sample)
         if oldest_first.find(sample) is some(at) { oldest_first.push(oldest_first.remove(at)) }
+      }
+      :restart_warm => kept = open()
+      :restart => {
+        kept = open(is_warm: false)
+        oldest_first.clear()
       }
     }
 

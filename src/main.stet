@@ -26,6 +26,7 @@ data Arguments {
   max_stale: StaleLimit = 5s,      // or if its preview has been stale for this long
   timeout: Timeout = 1m,           // the time limit for each step
   keep_mib: kept.Mib = 1024,       // how much output to keep for reuse, or 0 to run every step
+  warm: Bool,                      // reuse what earlier runs kept, since no tool has changed
 }
 
 Arguments is cli.Cli {
@@ -116,7 +117,7 @@ fn run(arguments: Arguments) -> u8 {
 
   project_folder = folder_of(arguments.project.path())
   chain_options = chains.Options { steps: plan.steps, project_folder, timeout: arguments.timeout }
-  kept_outputs = Kept.open(folder.subfolder(state_folder), arguments.keep_mib)
+  kept_outputs = Kept.open(folder.subfolder(state_folder), arguments.keep_mib, arguments.warm)
   commands = Chains.open("{top}/{state_folder}", chain_options, kept_outputs)
 
   jobs = fit_jobs(arguments.jobs, names.size, commands)

@@ -250,3 +250,29 @@ test "a chain that waits is as far along as the run that it waits for" with scen
     expect reported(process, "built").has("a.en.l 3")
   })
 }
+
+test "a warm start knows how long the kept outputs' runs took" with scenarios {
+  with_plan(two_steps(1500ms, 500ms), () => {
+    expect finish(start()) == 0
+    process = start("--warm --nearly-done 50 --max-stale 1h")
+    settle_at(process, 2)
+    expect reported(process, "reused").size == 2
+
+    write(process, :a, "one")
+    pause(500ms)
+    write(process, :a, "two")
+    pause(1250ms)
+    write(process, :a, "three")
+    expect finish(process) == 0 and reported(process, "canceled") == ["a.en.s 3"]
+  })
+}
+
+test "a start that's refused discards nothing" with scenarios {
+  with_plan(Plan { steps: three_steps(1s) }, () => {
+    process = start()
+    settle_at(process, 1)
+    expect finish(start()) == 2 and finish(process) == 0
+    expect finish(start_command("project.json out --import nowhere")) == 2
+    expect finish(start("--warm")) == 0 and Witness.visits().size == 5
+  })
+}

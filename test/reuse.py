@@ -123,6 +123,37 @@ def test_failures_are_not_kept():
     assert keepup.close() == 1
 
 
+def test_restarts():
+    def restart(revision, *options, steps=STEPS):
+        keepup = Keepup(*options, steps=steps)
+        runs = keepup.settle()
+        keepup.expect_theme("red", revision)
+        assert keepup.close() == 0
+        return runs
+
+    changed = [STEPS[0], ("layout", ["sizes/{size}"], "cat - sizes/*; true"), STEPS[2]]
+    assert restart(1) == [4, 8, 8]
+    assert restart(2, "--warm") == [0, 0, 0]
+    assert restart(3, "--warm", steps=changed) == [0, 8, 0]
+    assert restart(4, steps=changed) == [4, 8, 8]
+
+    for path in glob.glob("out/.keepup/kept/*"):
+        write(path, "X" + read(path)[1:])
+    assert restart(5, "--warm", steps=changed) == [4, 8, 8]
+
+    # What the plain start discarded doesn't come back.
+    assert restart(6, "--warm") == [0, 8, 0]
+
+
+def test_restart_after_a_kill():
+    keepup = Keepup()
+    keepup.settle()
+    keepup.process.kill()
+    keepup.close()
+    keepup = Keepup("--warm")
+    assert keepup.settle() == [0, 0, 0] and keepup.close() == 0
+
+
 def test_limit():
     for size, expected in [(409_600, [1, 0, 1, 0, 1]), (2 << 20, [1, 1, 1, 1, 1])]:
         steps = [("drawing", ["theme"], f"cat theme; head -c {size} /dev/zero")]
