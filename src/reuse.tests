@@ -46,8 +46,8 @@ table File | path: Str   | first: Str {
   theme    | "theme"     | "red"
 }
 
-// A run of a step. `work` has all that it was given.
-data Visit { pid: Int, step: Text, work: Text }
+// A run of a step. `work` has all that it was given, and `beside` has that of the others alive.
+data Visit { pid: Int, step: Text, work: Text, beside: List<Text> }
 
 port Witness {
   note(visit: Visit)
@@ -71,8 +71,15 @@ fn run_step() -> u8 {
   input = io.read_stdin().utf8_lossy()
   paths = io.walk(".", _ => true).filter(entry => entry.stat.kind is :file).map(entry => entry.name)
   texts = paths.map(path => io.read_text(system.any_path(path)))
-  work = "{name} {input} {paths} {texts} {Env.get("PREVIEW_REVISION") else ""}"
-  Witness.note(Visit { pid: Process.pid(), step: name, work })
+  variables = [
+    Env.get("PREVIEW_SCREEN") else "-",
+    Env.get("PREVIEW_LANGUAGE") else "-",
+    Env.get("PREVIEW_SIZE") else "-",
+    Env.get("PREVIEW_REVISION") else "-",
+  ]
+  work = "{name} {input} {paths} {texts} {variables.map(value => "{value}")}"
+  beside = Witness.visits().filter(visit => Process.is_alive(visit.pid)).map(visit => visit.work)
+  Witness.note(Visit { pid: Process.pid(), step: name, work, beside })
 
   time = if texts.has("slow") { usual_time * 10 } else { usual_time }
   if texts.has("stubborn") {
@@ -90,7 +97,7 @@ fn with_plan(plan: Plan, scene: fn()) {
   scenarios.run(
     keepup.main,
     autostart: false,
-    other_programs: _ => run_step() catch e { panic("{e}") },
+    other_programs: _ => run_step() catch e { io.report(4, "{e}") },
     () => {
       write_file("project.json", json.encode(plan))
       for file in File.all { write_file("design/{file.path}", file.first) }
@@ -274,5 +281,207 @@ test "a start that's refused discards nothing" with scenarios {
     expect finish(start()) == 2 and finish(process) == 0
     expect finish(start_command("project.json out --import nowhere")) == 2
     expect finish(start("--warm")) == 0 and Witness.visits().size == 5
+  })
+}
+
+test "kept outputs give their room to a step that needs it" with scenarios {
+  with_plan(two_steps(100ms, 100ms), () => {
+    write_file("design/theme", "x".repeat(20_000))
+    process = start()
+    settle_at(process, 1)
+
+    // The next picture only has room once the last one's kept copy has gone.
+    main_host().edit_disk(disk => { disk.free_bytes = 50_000 })
+    write(process, :a, "new")
+    expect finish(process) == 0 and read_shown("a.en.s/preview.txt")?.size == 20_007
+  })
+}
+
+// What a step of the model reads. `plain` has no list.
+type Reads = plain | nothing | wording | size | theme | folders
+
+fn Reads.step(self, name: Str) -> Step {
+  match self {
+    :plain => Step { name, run: "{name} 400", reads: none }
+    :nothing => step(name, 400ms, [])
+    :wording => step(name, 400ms, [`screens/{screen}`, `words/{language}`])
+    :size => step(name, 400ms, [`sizes/{size}`])
+    :theme => step(name, 400ms, ["theme"])
+    :folders => step(name, 400ms, ["words", "sizes"])
+  }
+}
+
+// Lists the files that the step is given, in the order of their paths.
+fn Reads.files(self, language: File, size: File) -> List<File> {
+  match self {
+    :plain => [:a, size, :theme, language]
+    :nothing => []
+    :wording => [:a, language]
+    :size => [size]
+    :theme => [:theme]
+    :folders => [size, language]
+  }
+}
+
+const model_previews: List<(File, File)> = [(:en, :s), (:en, :l), (:de, :s), (:de, :l)]
+
+// A plain model, which keeps every revision and runs every step afresh.
+data Model { steps: [Reads; 3], designs: List<Map<File, Text>> }
+
+fn Model.new(steps: [Reads; 3]) -> Model {
+  Model { steps, designs: [Map.of(File.all, file => (file, Text(file.first)))] }
+}
+
+// The first and last steps share a name, so the same work may be needed at different positions.
+const step_names: List<Text> = ["outer", "inner", "outer"]
+
+fn Model.plan(self) -> Plan {
+  Plan { languages: ["en", "de"], steps: List.filled_by(3, at => @steps[at].step(step_names[at])) }
+}
+
+fn Model.revise(edit self, changes: [(File, Str)]) {
+  var next = copy @designs[@designs.size - 1]
+  for (file, text) in changes { next[file] = text }
+  @designs.push(next)
+}
+
+// Returns the file that a preview of this revision has, and its text.
+fn Model.afresh(self, language: File, size: File, revision: Int) -> (Text, Text) {
+  var printed = ""
+  for at, reads in @steps {
+    for file in reads.files(language, size) {
+      text = @designs[revision - 1][file]
+      if text == "BAD" {
+        return ("error.txt", "{step_names[at]} failed with exit code 3\n")
+      }
+
+      printed.add("[{text.cut('#').0}]")
+    }
+  }
+
+  ("preview.txt", printed)
+}
+
+// Expects that each preview shows just what its revision gives, or what the latest one does.
+fn Model.look(self, is_settled: Bool) {
+  for (language, size) in model_previews {
+    name = "a.{language.name}.{size.name}"
+    revision = read_shown("{name}/revision")?.trim().to_int() else {
+      expect not is_settled
+      continue
+    }
+
+    (file, text) = @afresh(language, size, revision)
+    expect read_shown("revisions/{name}.{revision}/{file}") == text
+    if is_settled {
+      expect (file, text) == @afresh(language, size, @designs.size)
+    }
+  }
+}
+
+// Expects that each chain reuses steps only between its start and its one ending.
+fn expect_orderly_log(process: HostProcess) {
+  var running = Set<Text>()
+  for line in process.stdout().lines() {
+    [word, preview, revision, ..] = line.words().list() else continue
+    chain = "{preview} {revision}"
+    match word {
+      "started" => expect running.add(chain)
+      "reused" => expect running.has(chain)
+      "built" | "failed" | "canceled" => expect running.swap_remove(chain)
+      else => {}
+    }
+  }
+}
+
+table Contents | text: Str {
+  red          | "red"
+  blue         | "blue"
+  commented    | "red#note"
+  bad          | "BAD"
+  stubborn     | "stubborn"
+}
+
+type Jobs = Int where 1 <= it <= 4
+type Tenths = Int where 0 <= it <= 20
+type Action = write(File, Contents) | idle(Tenths) | kill(is_warm: Bool)
+type Actions = List<Action> where it.size <= 12
+
+// Plays the actions, and judges the previews after each of them and at the end.
+fn play(steps: [Reads; 3], options: Str, actions: [Action]) {
+  var model = Model.new(steps), process = start(options)
+  for action in actions {
+    pause(300ms)
+    match action {
+      :write(file, contents) => {
+        model.revise([(file, contents.text)])
+        write(process, file, contents.text)
+      }
+      :idle(tenths) => pause(100ms * tenths)
+      :kill(is_warm) => {
+        process.signal(:kill)
+        expect process.wait_for_exit(1s) is not none
+        expect_orderly_log(process)
+        model.revise([])
+        process = start_command("project.json out {options}{if is_warm { " --warm" } else { "" }}")
+      }
+    }
+
+    model.look(is_settled: false)
+  }
+
+  expect finish(process) is some(0 | 1) and process.stderr() == ""
+  expect_orderly_log(process)
+  model.look(is_settled: true)
+}
+
+test "whatever is edited, canceled or killed, a preview is what running every step would give" (
+  steps: [Reads; 3],
+  jobs: Jobs,
+  actions: Actions,
+) with scenarios {
+  set_time_limit(120s)
+  with_plan(Model.new(steps).plan(), () => {
+    play(steps, "--jobs {jobs} --nearly-done 100", actions)
+    for visit in Witness.visits() {
+      expect visit.beside.size < jobs and not visit.beside.has(visit.work)
+    }
+  })
+}
+
+test "if nothing is stopped, no work that succeeds is done twice" (
+  steps: [Reads; 3],
+  jobs: Jobs,
+  actions: Actions,
+) with scenarios {
+  set_time_limit(120s)
+  with_plan(Model.new(steps).plan(), () => {
+    play(steps, "--jobs {jobs} --max-stale 0s", actions.filter(action => action is not :kill(_)))
+    works = Witness.visits().map(visit => visit.work).filter(work => not work.contains("BAD"))
+    expect Set.of(works).size == works.size
+  })
+}
+
+test "after a crash, a power cut or a bad disk, a warm start shows the right previews"
+    with scenarios {
+  set_time_limit(120s)
+  steps: [Reads; 3] = [:wording, :size, :theme]
+  with_plan(Model.new(steps).plan(), () => {
+    expect finish(start()) == 0
+    write_file("design/words/de", "new")
+    _ = simulate(() => scenarios.run_command("project.json out --import design --warm"))
+
+    // A fault may fail a chain, whose error then takes the picture's place.
+    for name in ["s", "l"] {
+      words = if read_shown("a.de.{name}/revision") == "1\n" { "de" } else { "new" }
+      expect read_shown("a.de.{name}/preview.txt") == "[a][{words}][{name}][red]"
+        or read_shown("a.de.{name}/error.txt") is not none
+    }
+
+    expect finish(start("--warm")) == 0
+    for name in ["s", "l"] {
+      expect read_shown("a.en.{name}/preview.txt") == "[a][en][{name}][red]"
+      expect read_shown("a.de.{name}/preview.txt") == "[a][new][{name}][red]"
+    }
   })
 }
