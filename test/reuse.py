@@ -5,6 +5,8 @@ import glob
 import itertools
 import json
 import os
+import resource
+import shutil
 import subprocess
 
 FILES = ["screens/a", "screens/b", "words/en", "words/de", "sizes/s", "sizes/l", "theme", "notes"]
@@ -29,7 +31,7 @@ def write(path, text):
 class Keepup:
     """A run of the program in the current folder. Each step adds its name to the file `runs`."""
 
-    def __init__(self, *options, steps=STEPS, names=("a b", "en de", "s l"), env=None):
+    def __init__(self, *options, steps=STEPS, names=("a b", "en de", "s l"), **setup):
         screens, languages, sizes = (words.split() for words in names)
         self.previews = [".".join(parts) for parts in itertools.product(screens, languages, sizes)]
         self.steps = [name for name, _, _ in steps]
@@ -45,8 +47,7 @@ class Keepup:
         write("runs", "")
         self.process = subprocess.Popen(
             [os.environ["PROGRAM"], "project.json", "out", "--import", "design", *options],
-            stdin=subprocess.PIPE, stdout=subprocess.PIPE, text=True, bufsize=1,
-            env=os.environ | (env or {}))
+            stdin=subprocess.PIPE, stdout=subprocess.PIPE, text=True, bufsize=1, **setup)
 
     def settle(self):
         """Returns how often each step ran since the last call, and leaves what was said in `log`."""
@@ -188,7 +189,7 @@ def test_private_folder():
         ("second", ["words/{language}", "notes"], look),
         ("third", None, "cat; ls"),
     ]
-    keepup = Keepup(steps=steps, env={"PREVIEW_SIZE": "xl", "PREVIEW_REVISION": "9"})
+    keepup = Keepup(steps=steps, env=os.environ | {"PREVIEW_SIZE": "xl", "PREVIEW_REVISION": "9"})
     assert keepup.settle() == [8, 2, 8]
     assert shown("a.en.s") == [
         "./words/en", "PREVIEW_LANGUAGE", "PREVIEW_PROJECT",
@@ -209,6 +210,38 @@ def test_files_of_the_chains_revision():
     assert keepup.settle() == [2, 2]
     assert shown("revisions/a.en.s.1") == ["red"] and shown("a.en.s") == ["blue"]
     assert keepup.close() == 0 and len(os.listdir("out/.keepup/files")) == len(FILES)
+
+
+def test_edits_get_through_while_everything_is_reused():
+    """This counts the chains that start meanwhile, and not seconds, which depend on the machine."""
+    screens = " ".join(f"s{at}" for at in range(1000))
+    keepup = Keepup(steps=[("drawing", ["theme"], "cat theme")], names=(screens, "en", "s"))
+    assert any(line.startswith("started s100.") for line in keepup.process.stdout)
+    print(json.dumps({"select": "s999"}), file=keepup.process.stdin)
+    keepup.settle()
+    starts = [line for line in keepup.log if line.startswith("started ")]
+    assert starts.index("started s999.en.s 1") < 500 and keepup.close() == 0
+
+
+def test_largest_output():
+    size = 256 << 20
+    steps = [("drawing", [], f"head -c {size} /dev/zero"), ("count", ["theme"], "wc -c")]
+    keepup = Keepup(steps=steps, names=("a", "en", "s l"))
+    assert keepup.settle() == [1, 1]
+    assert keepup.edit("theme", "blue\n") == [0, 1] and keepup.close() == 0
+    assert shown("a.en.s") == shown("a.en.l") == [str(size)]
+    shutil.rmtree("out")
+
+
+def test_few_open_files():
+    """However little the limit leaves over, every output is kept and reused."""
+    for limit in range(40, 46):
+        def set_limit():
+            resource.setrlimit(resource.RLIMIT_NOFILE, (limit, limit))
+
+        keepup = Keepup("--jobs", "100", preexec_fn=set_limit, stderr=subprocess.DEVNULL)
+        assert keepup.settle() == [4, 8, 8], limit
+        assert keepup.edit("theme", "blue\n") == [0, 0, 8] and keepup.close() == 0, limit
 
 
 for test in [value for name, value in globals().items() if name.startswith("test_")]:
