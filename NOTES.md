@@ -51,6 +51,8 @@ None.
   run's time instead, and a chain that's waiting for a run is as far into its step as that run is.
 - When a chain is canceled while others wait for its run, the run is stopped. Once its processes
   have gone, the chain that has waited longest starts it again, with a new `--timeout`.
+- The time that keepup spends copying and checking outputs for reuse doesn't count toward a running
+  step's `--timeout`, since the step may be held up meanwhile.
 - `PREVIEW_PROJECT` is one of the variables that make work the same, so after the project file moves
   to another folder, `--warm` reuses nothing.
 - The disk has room for kept outputs while they take at most half of what would be free without

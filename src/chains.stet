@@ -46,6 +46,7 @@ pub data Reuse { preview: Text, revision: design.Revision, step: Text }
 type Run {
   key: Digest?,
   capture: Capture,
+  deadline: MonotonicTime,
   // The other chains that need the same work, in the order that they came to it.
   waiters: List<Size> = [],
   is_canceled: Bool = false,
@@ -175,11 +176,17 @@ pub fn Chains.designs_in_use(self) -> List<Frozen<Design>> {
 fn Chains.proceed(edit self, at: Size, take chain: Chain, source: Store) {
   while @options.steps.get(chain.timings.size) is some(step) {
     reusable = Work.of(step, chain.preview, chain.design.value, @options.project_folder)
+    began = Clock.monotonic()
     key = @key_of(chain, reusable) else return @start_step(at, chain, reusable, none, source)
-    if @runner_of(key) is some(runner) { return @wait_for(runner, at, chain) }
-    time =
-      @kept.reuse(key, chain.output()) else return @start_step(at, chain, reusable, key, source)
-    @count_as_reused(edit chain, time)
+    found = @kept.reuse(key, chain.output())
+    @excuse_delay(began)
+    if found is some(time) {
+      @count_as_reused(edit chain, time)
+    } else if @runner_of(key) is some(runner) {
+      return @wait_for(runner, at, chain)
+    } else {
+      return @start_step(at, chain, reusable, key, source)
+    }
   }
 
   @end(at, chain, :succeeded(chain.last_output()))
@@ -191,6 +198,17 @@ fn Chains.key_of(self, chain: Chain, reusable: Work?) -> Digest? {
   given = try reusable
   if chain.timings.is_empty() { return given.key(design.digest_of([])) }
   given.key(outputs.digest(@folder, chain.last_output()) catch io.Error(_) { return none })
+}
+
+// No pipe is read while an output is copied or checked, which may hold up the running steps. They
+// get that time back, so that reuse can't make one of them time out.
+fn Chains.excuse_delay(edit self, since: MonotonicTime) {
+  now = Clock.monotonic()
+  for at, edit run in @runs {
+    if run.is_canceled or run.capture.failure is not none or run.deadline <= since { continue }
+    run.deadline += now - since
+    @commands.set_time_limit(at, run.deadline - now)
+  }
 }
 
 // A run that's being stopped counts too, so that its work doesn't start again beside it.
@@ -244,8 +262,13 @@ fn Chains.start_step(
   }
 
   chain.step_began = Clock.monotonic()
+  @runs[at] = Run {
+    key,
+    capture: Capture { output },
+    deadline: chain.step_began + @options.timeout,
+  }
+
   @running[at] = chain
-  @runs[at] = Run { key, capture: Capture { output } }
 }
 
 fn Chains.start_options(self, chain: Chain, reusable: Work?) -> exec.Start {
@@ -371,10 +394,15 @@ fn Chains.end_step(edit self, at: Size, status: exec.ExitStatus, source: Store) 
     return
   }
 
-  // All the copies are made before any next step starts, which could change the original.
   if @options.steps[chain.timings.size].reads is not none { @remove_or_warn(chain.step_folder()) }
-  for edit other in waiting { @hand_over(chain.output(), edit other.1, time) }
-  if run.key is some(key) { @kept.keep(key, chain.output(), time) }
+
+  // All the copies are made before any next step starts, which could change the original.
+  if run.key is some(key) {
+    began = Clock.monotonic()
+    for edit other in waiting { @hand_over(chain.output(), edit other.1, time) }
+    @kept.keep(key, chain.output(), time)
+    @excuse_delay(began)
+  }
 
   // A step may have just exited by itself when its chain is canceled.
   if run.is_canceled {

@@ -233,6 +233,20 @@ def test_largest_output():
     shutil.rmtree("out")
 
 
+def test_copying_times_no_step_out():
+    """One preview's step fills its pipe while the others' large outputs are being copied."""
+    draw = f"grep -q small screens/* && size=1000000; head -c ${{size:-{64 << 20}}} /dev/zero"
+    steps = [("draw", ["screens/{screen}"], draw), ("copy", [], "cat"), ("count", [], "wc -c")]
+    names = ("a b", "en de", "s m l xl")
+    keepup = Keepup(steps=steps, names=names)
+    assert keepup.settle() == [2, 1, 1] and keepup.close() == 0
+
+    write("design/screens/a", "small")
+    keepup = Keepup("--warm", "--jobs", "16", "--timeout", "1s", steps=steps, names=names)
+    assert keepup.settle() == [1, 1, 1] and keepup.close() == 0, keepup.log
+    shutil.rmtree("out")
+
+
 def test_few_open_files():
     """However little the limit leaves over, every output is kept and reused."""
     for limit in range(40, 46):
