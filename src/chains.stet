@@ -245,6 +245,16 @@ fn Chains.start_step(
   key: Digest?,
   source: Store,
 ) {
+  // A reusable step doesn't start until just its own files have been copied to its own folder.
+  claim before exec.start(_, _) {
+    if reusable is some(given) {
+      Store.copy_files.calls.size == 1
+        and any Store.copy_files(_, copied, to) returned _ {
+          identical(copied, given.files) and to == "{(old chain).step_folder()}/design"
+        }
+    }
+  }
+
   if reusable is some(given) {
     source.copy_files(given.files, "{chain.step_folder()}/design") catch e {
       return @end(at, chain, :failed("its files couldn't be copied: {e}\n"))
@@ -377,6 +387,14 @@ fn Capture.add_errors(edit self, bytes: [u8]) {
 }
 
 fn Chains.end_step(edit self, at: Size, status: exec.ExitStatus, source: Store) {
+  // A run that failed, timed out or was stopped is never kept, and nor is one that lost any output.
+  claim before Kept.keep(_, key, _, _) {
+    status is :exited(0)
+      and (old @runs).get(at) is some(run)
+      and run.capture.failure is none
+      and run.key == key
+  }
+
   run = @runs.swap_remove(at) else panic("each command has a run")
   var chain = @take_chain(at), waiting = List<(Size, Chain)>()
   for waiter in run.waiters { waiting.push((waiter, @take_chain(waiter))) }

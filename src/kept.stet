@@ -111,6 +111,9 @@ fn Kept.room(self) -> Int {
 
 // Drops nothing for an output that wouldn't fit even so.
 fn Kept.make_room(edit self, cost: Int, room: Int) -> Bool {
+  claim if result { @used + cost <= room }
+  claim every key, _ in @by_key { (old @by_key).has(key) }
+
   if cost > room { return false }
   while @used > room - cost {
     if not @drop_oldest() { return false }
@@ -131,6 +134,14 @@ fn Kept.add(edit self, key: Digest, output: Output) {
 // Copies the output of this work to `path`, and returns how long its run took. Returns none, and
 // leaves nothing there, unless the copy is just what the run printed.
 pub fn Kept.reuse(edit self, key: Digest, path: Str) -> Duration? {
+  claim if result is some(time) {
+    (old @by_key).get(key) is some(output)
+      and time == output.time
+      and last outputs.digest(_, checked) returned found
+      and checked == path
+      and found == output.digest
+  }
+
   output = copy try @by_key.get(key)
   if not @copy_intact(key, output, path) {
     @folder.remove(path, durable: false) catch _ {}  // If it stays, the step can't start.
@@ -162,6 +173,8 @@ fn Kept.copy_intact(self, key: Digest, output: Output, path: Str) -> Bool {
 
 // Returns false if there's none, or its file can't be removed.
 pub fn Kept.drop_oldest(edit self) -> Bool {
+  claim every key, _ in @by_key { (old @by_key).has(key) }
+
   key = copy (@by_use.first() else return false).value
   @drop(key) catch _ { return false }
   true
