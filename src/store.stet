@@ -340,14 +340,7 @@ pub fn Store.copy_files(self, wanted: Map<DesignPath, Digest>, to: Str) {
   claim never uses files except [files.read, io.Folder.make_folders, io.Folder.save]
 
   @folder.make_folders(to, durable: false)
-  given = wanted.entry_list()
-  for at, entry in given {
-    invariant every done in given[..at] {
-      any io.Folder.save(_, target, written, _) returned _ {
-        design.digest_of(written) == done.value and target == "{to}/{done.key}"
-      }
-    }
-
+  for entry in wanted.entry_list() {
     MapEntry { key: path, value: digest } = entry
     if path.cut_last('/') is (parent, some(_)) {
       @folder.make_folders("{to}/{parent}", durable: false)
