@@ -50,7 +50,7 @@ class Keepup:
             stdin=subprocess.PIPE, stdout=subprocess.PIPE, text=True, bufsize=1, **setup)
 
     def settle(self):
-        """Returns how often each step ran since the last call, and leaves what was said in `log`."""
+        """Returns how often each step ran since the last call. `log` gets what was printed."""
         self.log = []
         while not self.log or not self.log[-1].startswith("settled "):
             self.log.append(next(self.process.stdout).strip())
