@@ -16,10 +16,15 @@ None.
    its folder's, and haven't written again.
 9. No line that's accepted makes a path both a file and a folder, and a refused line changes
    nothing.
-10. So long as I keep my promises about `reads` and `--warm`, reuse never changes a preview. It's
-    byte for byte what running every step afresh on its revision would give.
+10. So long as I keep my promises about `reads` and `--warm`, and refresh when I change a tool, reuse
+    never changes a preview. It's byte for byte what running every step afresh on its revision would
+    give.
 11. Canceling one preview's chain never fails or strands another preview.
 12. Once keepup has settled, the kept outputs are within my limit.
+13. A refresh by itself changes no file of my design.
+14. A line that's refused refreshes nothing.
+15. A preview at a refresh's revision, or a later one, has nothing from a run that began before that
+    refresh, even after a crash and a start with `--warm`.
 
 ## Other rules that a user would notice
 - A preview that an edit doesn't affect keeps its revision, and counts as up to date.
@@ -30,8 +35,13 @@ None.
   goes next. The count starts again whenever a chain starts while none is waiting like that.
 - Past the stale limit, a hung step keeps its job until `--timeout`, even if an edit mends it.
 - keepup waits while nobody reads its output. A step that's held up meanwhile may show a timeout.
-- A changed tool needs a restart without `--warm`, since each start is a new revision that rebuilds
+- A changed tool needs a refresh, or a restart without `--warm`. Each is a new revision that rebuilds
   every preview. A chain that's running as a tool changes may use both versions.
+- A step that's running at a refresh still gives its output or its error to the chains that were
+  already waiting for it. Its output isn't kept, and any other chain runs that work again, even
+  beside it. A step that starts after the refresh is reused as usual, even in an outdated chain.
+- If a refresh can't discard the kept outputs, keepup exits with 2, as a start does. That line's
+  revision is then neither saved nor printed.
 - A saved design in which a path is both a file and a folder still opens, and takes other edits.
   A preview shows an error if one of its steps would be given both, and a line that writes either
   is refused while the other stays. Removing the upper path takes both.
@@ -51,8 +61,8 @@ None.
   run's time instead, and a chain that's waiting for a run is as far into its step as that run is.
 - When a chain is canceled while others wait for its run, the run is stopped. Once its processes
   have gone, the chain that has waited longest starts it again, with a new `--timeout`.
-- The time that keepup spends copying and checking outputs for reuse doesn't count toward a running
-  step's `--timeout`, since the step may be held up meanwhile.
+- The time that keepup spends copying, checking and discarding outputs for reuse doesn't count toward
+  a running step's `--timeout`, since the step may be held up meanwhile.
 - `PREVIEW_PROJECT` is one of the variables that make work the same, so after the project file moves
   to another folder, `--warm` reuses nothing.
 - The disk has room for kept outputs while they take at most half of what would be free without
@@ -60,8 +70,8 @@ None.
 - The order in which kept outputs go is carried over by `--warm` too. A power cut may lose the
   newest ones, whose steps then run again.
 - A start that's refused for its options, its project file or its folders discards no kept output.
-- An error takes the picture's place, and is tried again only after an edit that affects it or a
-  restart. It has the last 16 KiB of the step's messages.
+- An error takes the picture's place, and is tried again only after an edit that affects it, a
+  refresh or a restart. It has the last 16 KiB of the step's messages.
 - A step's messages on standard error don't count toward its 256 MiB, since they take no disk.
 - A step fails with "lost its output" if it removes or replaces the file that its output is kept in.
 - A step that's canceled or too slow gets SIGTERM, and SIGKILL half a second later. Whatever a step
