@@ -53,16 +53,24 @@ pub fn Kept.open(take folder: io.Folder, limit: Mib, is_warm: Bool) -> Kept {
 
   var kept = Kept { folder, limit: limit.saturating_mul(1 << 20) }
   kept.folder.remove_tree("discarded", durable: false)
-  found = kept.folder.stat("kept") else return kept
-  if is_warm and found.kind is :folder {
+  if is_warm and kept.folder.stat("kept")?.kind is some(:folder) {
     kept.take_over()
   } else {
-    // They go in one step, so that a crash can't leave some for a later start with --warm.
-    kept.folder.rename("kept", "discarded")
-    kept.folder.remove_tree("discarded", durable: false)
+    kept.discard_all()
   }
 
   kept
+}
+
+pub fn Kept.discard_all(edit self) {
+  @by_key.clear()
+  @by_use = SortedMap.new()
+  @used = 0
+  if @folder.stat("kept") is none { return }
+
+  // They go in one step, so that a crash can't leave some for a later start with --warm.
+  @folder.rename("kept", "discarded")
+  @folder.remove_tree("discarded", durable: false)
 }
 
 fn Kept.take_over(edit self) {

@@ -116,18 +116,24 @@ test "a warm start removes what isn't a kept output, or would be a second one fo
   expect kept_files().size == kept.by_key.size == kept.by_use.size and kept.fetch("a") == 2
 }
 
-test "a power cut during a plain start leaves all of the kept outputs or none" {
+test "a power cut during a plain start or a discard leaves all of the kept outputs or none" {
+  is_start = each(true, false)
   var kept = open()
   for name in ["a", "b"] { kept.make(name, 2) }
   io.sync_tree("state")
   Fs.power_loss_after = each(0..8)
-  var has_started = true
-  _ = open(is_warm: false) catch _ { has_started = false }
+  var has_finished = true
+  {
+    if is_start { _ = open(is_warm: false) } else { kept.discard_all() }
+  } catch _ {
+    has_finished = false
+  }
+
   Disk.restart(each(0..8))
 
   kept = open()
   found = ["a", "b"].count(name => kept.fetch(name) is not none)
-  expect found == 0 or (found == 2 and not has_started)
+  expect found == 0 or (found == 2 and not has_finished)
   expect not io.exists("state/discarded")
 }
 
@@ -140,7 +146,7 @@ table Sample | size: Size {
   f          | 1_100_000
 }
 
-type Action = make(Sample) | reuse(Sample) | restart_warm | restart
+type Action = make(Sample) | reuse(Sample) | restart_warm | restart | discard
 type Actions = List<Action> where it.size <= 16
 
 test "the output that was least recently made or reused goes first" (actions: Actions) {
@@ -160,6 +166,11 @@ test "the output that was least recently made or reused goes first" (actions: Ac
       :restart => {
         kept = open(is_warm: false)
         oldest_first.clear()
+      }
+      :discard => {
+        kept.discard_all()
+        oldest_first.clear()
+        expect not io.exists("state/discarded")
       }
     }
 
