@@ -494,6 +494,9 @@ pub fn Chains.stop(edit self, at: Size) {
   }
 }
 
+// Forgets what the tools have made so far, since they may have changed.
+pub fn Chains.refresh(edit self) { @kept.discard_all() }
+
 pub fn Chains.remove_workspace(self, chain: Chain) { @remove_or_warn("work/{chain.workspace()}") }
 
 // Stops every chain, and waits until their processes have gone.

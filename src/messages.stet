@@ -1,5 +1,5 @@
-// The lines that arrive on the pipe. Each is a JSON object that edits files, selects a screen, or
-// does both.
+// The lines that arrive on the pipe. Each is a JSON object that edits files, selects a screen, asks
+// for a refresh, or does several of those.
 import json { Json }
 import ./project { DesignPath }
 
@@ -31,7 +31,7 @@ pub fn paths_to(action: Action, change: Edit) -> Set<DesignPath> {
   paths
 }
 
-pub data Message { select: Text?, change: Edit? }
+pub data Message { select: Text?, change: Edit?, is_refresh: Bool = false }
 
 pub type Refusal = malformed(json.Error) | unknown_screen(Text) | repeated_path(Text)
 
@@ -50,6 +50,7 @@ data Line {
   write: Map<DesignPath, Text> = Map(),
   write_base64: Map<DesignPath, List<u8>> = Map(),
   remove: List<DesignPath> = [],
+  refresh: Bool = false,
 }
 
 Line is Json
@@ -65,7 +66,11 @@ pub fn parse(text: [u8], screens: [project.Name]) -> Message {
   for path, contents in line.write { add(edit change, path, copy contents.bytes) }
   for path, contents in line.write_base64 { add(edit change, path, contents) }
   for path in line.remove { add(edit change, path, none) }
-  Message { select: line.select, change: if change.is_empty() { none } else { change } }
+  Message {
+    select: line.select,
+    change: if change.is_empty() { none } else { change },
+    is_refresh: line.refresh,
+  }
 }
 
 fn add(edit change: Edit, path: DesignPath, take contents: List<u8>?) {

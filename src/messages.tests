@@ -13,6 +13,14 @@ test "one line may write text, write bytes, remove a file and select" {
   expect parse(line, screens) == Message { select: "apply", change }
 }
 
+test "a refresh is true or false, and false is the same as leaving it out" {
+  expect parse(`{"refresh": true}`, screens)
+    == Message { select: none, change: none, is_refresh: true }
+  expect parse(`{"refresh": false}`, screens) == parse("\{}", screens)
+  value = each(`"yes"`, `"true"`, "null", "0", "1", "[true]", `{}`, `true, "refresh": false`)
+  expect parse(`{"refresh": VALUE}`.replace("VALUE", value), screens) fails Refusal.malformed(_)
+}
+
 test "a path can't lead out of the design" {
   path = each("", "/etc/passwd", "../a", "a/../../b", "a//b", "a/", "./a", `a\u0000`)
   line = each(`{"write":{"PATH":""}}`, `{"write_base64":{"PATH":""}}`, `{"remove":["PATH"]}`)

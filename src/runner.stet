@@ -80,7 +80,7 @@ pub fn Runner.run(edit self, take first_change: Edit) {
   claim never uses Chains.stop except [Runner.cancel_wasteful_chains]
 
   _ = @store.revise(first_change)
-  @announce(List.filled_by(@previews.size, at => Size(at)))
+  @announce(@every_preview())
   @store.save()
 
   {
@@ -193,12 +193,22 @@ fn Runner.handle_input(edit self, input: Stdin.read) {
   }
 
   while @lines.next_from_buffer(edit bytes, not @is_input_open) {
-    if @lines.line().trim().is_empty() { continue }
-    @apply(messages.parse(@lines.line(), @plan.screens)) catch e {
-      Log.line("keepup: line {@lines.number} is refused: {e}")
-      @has_refused_a_line = true
-    }
+    if not @lines.line().trim().is_empty() { @handle_line() }
   }
+}
+
+fn Runner.handle_line(edit self) {
+  message = messages.parse(@lines.line(), @plan.screens) catch e { return @refuse("{e}") }
+  is_refresh = message.is_refresh
+  @apply(message) catch e { return @refuse("{e}") }
+
+  // A failure here is the disk's and not the line's. It stops keepup before the revision is saved.
+  if is_refresh { @chains.refresh() }
+}
+
+fn Runner.refuse(edit self, reason: LogLine) {
+  Log.line("keepup: line {@lines.number} is refused: {reason}")
+  @has_refused_a_line = true
 }
 
 fn Runner.apply(edit self, take message: messages.Message) {
@@ -206,10 +216,17 @@ fn Runner.apply(edit self, take message: messages.Message) {
   claim if fails { identical(self, old self) }
   claim if succeeds and (old message).change is not none { Store.revise returned _ }
 
+  if message.is_refresh and message.change is none { message.change = some(Map()) }
   changed = if take message.change is some(change) { some(@store.revise(change)) } else { none }
   if message.select is some(screen) { @select(screen) }
-  if changed is some(files) { @announce(project.affected(@previews, files)) }
+  if changed is some(files) {
+    @announce(
+      if message.is_refresh { @every_preview() } else { project.affected(@previews, files) }
+    )
+  }
 }
+
+fn Runner.every_preview(self) -> List<Size> { List.filled_by(@previews.size, at => Size(at)) }
 
 fn Runner.select(edit self, screen: Str) {
   claim @schedule.selected is some(at) and @plan.screens[at] == screen

@@ -1,5 +1,5 @@
 #!/usr/bin/env python3
-"""Runs reusable steps through the built program, $PROGRAM, and a real shell."""
+"""Runs reusable steps and refreshes through the built program, $PROGRAM, and a real shell."""
 import collections
 import glob
 import itertools
@@ -15,6 +15,12 @@ STEPS = [
     ("layout", ["sizes/{size}"], "cat - sizes/*"),
     ("drawing", ["theme"], "grep -q BAD theme && exit 3; cat - theme"),
 ]
+TOOL_STEPS = [
+    ("wording", ["screens/{screen}", "words/{language}"], "cat screens/* words/*"),
+    ("layout", ["sizes/{size}"], "cat - sizes/*"),
+    ("drawing", ["theme"], 'cat - theme "$PREVIEW_PROJECT/tool"'),
+]
+IMPORT = ("--import", "design")
 
 
 def read(path):
@@ -31,7 +37,7 @@ def write(path, text):
 class Keepup:
     """A run of the program in the current folder. Each step adds its name to the file `runs`."""
 
-    def __init__(self, *options, steps=STEPS, names=("a b", "en de", "s l"), **setup):
+    def __init__(self, *options, steps=STEPS, names=("a b", "en de", "s l"), source=IMPORT, **setup):
         screens, languages, sizes = (words.split() for words in names)
         self.previews = [".".join(parts) for parts in itertools.product(screens, languages, sizes)]
         self.steps = [name for name, _, _ in steps]
@@ -46,7 +52,7 @@ class Keepup:
         }))
         write("runs", "")
         self.process = subprocess.Popen(
-            [os.environ["PROGRAM"], "project.json", "out", "--import", "design", *options],
+            [os.environ["PROGRAM"], "project.json", "out", *source, *options],
             stdin=subprocess.PIPE, stdout=subprocess.PIPE, text=True, bufsize=1, **setup)
 
     def settle(self):
@@ -58,16 +64,23 @@ class Keepup:
         write("runs", "")
         return [runs[name] for name in self.steps]
 
+    def send(self, **fields):
+        print(json.dumps(fields), file=self.process.stdin)
+
     def edit(self, path, text):
-        print(json.dumps({"write": {path: text}}), file=self.process.stdin)
+        self.send(write={path: text})
+        return self.settle()
+
+    def refresh(self, **fields):
+        self.send(refresh=True, **fields)
         return self.settle()
 
     def reuses(self):
         return sum(line.startswith("reused ") for line in self.log)
 
-    def expect_theme(self, theme, revision):
+    def expect_theme(self, theme, revision, *rest):
         for preview in self.previews:
-            assert shown(preview) == [*preview.split("."), theme], (preview, shown(preview))
+            assert shown(preview) == [*preview.split("."), theme, *rest], (preview, shown(preview))
             assert shown(preview, "revision") == [str(revision)], preview
 
     def close(self):
@@ -256,6 +269,91 @@ def test_few_open_files():
         keepup = Keepup("--jobs", "100", preexec_fn=set_limit, stderr=subprocess.DEVNULL)
         assert keepup.settle() == [4, 8, 8], limit
         assert keepup.edit("theme", "blue\n") == [0, 0, 8] and keepup.close() == 0, limit
+
+
+def start_with_old_tool(*options, **setup):
+    write("tool", "old\n")
+    keepup = Keepup(*options, steps=TOOL_STEPS, **setup)
+    keepup.settle()
+    keepup.expect_theme("red", 1, "old")
+    return keepup
+
+
+def test_refresh():
+    for options, runs, reuses in [([], [4, 8, 8], 4), (["--keep-mib", "0"], [8, 8, 8], 0)]:
+        keepup = start_with_old_tool(*options)
+        write("tool", "new\n")
+        assert keepup.refresh() == runs and keepup.reuses() == reuses
+        assert keepup.log[0] == "revision 2 affects 8 previews"
+        keepup.expect_theme("red", 2, "new")
+        assert keepup.close() == 0
+        shutil.rmtree("out")
+
+
+def refresh_while_blue():
+    keepup = start_with_old_tool()
+    keepup.edit("theme", "blue\n")
+    write("tool", "new\n")
+    keepup.refresh()
+    return keepup
+
+
+def test_undo_after_a_refresh():
+    keepup = refresh_while_blue()
+    assert keepup.edit("theme", "red\n") == [0, 0, 8]
+    keepup.expect_theme("red", 4, "new")
+    assert keepup.edit("theme", "blue\n") == [0, 0, 0]
+    keepup.expect_theme("blue", 5, "new")
+    assert keepup.close() == 0
+
+
+def test_warm_start_after_a_refresh():
+    assert refresh_while_blue().close() == 0
+    keepup = Keepup("--warm", steps=TOOL_STEPS, source=())
+    assert keepup.settle() == [0, 0, 0]
+    keepup.expect_theme("blue", 4, "new")
+    assert keepup.edit("theme", "red\n") == [0, 0, 8]
+    keepup.expect_theme("red", 5, "new")
+    assert keepup.close() == 0
+
+
+def test_refresh_tries_errors_again():
+    keepup = Keepup(steps=TOOL_STEPS)
+    keepup.settle()
+    for preview in keepup.previews:
+        assert read(f"out/{preview}/error.txt").startswith("drawing failed with exit code 1")
+    write("tool", "new\n")
+    assert keepup.refresh() == [4, 8, 8]
+    keepup.expect_theme("red", 2, "new")
+    assert keepup.close() == 0
+
+
+def test_refresh_that_shares_its_line():
+    keepup = start_with_old_tool("--jobs", "1", "--max-stale", "1h")
+    assert keepup.refresh(select="b", write={"words/de": "neu\n"}) == [4, 8, 8]
+    assert keepup.log[:2] == ["selected b", "revision 2 affects 8 previews"]
+    assert keepup.log[-1] == "settled at revision 2"
+    starts = [line.removeprefix("started ") for line in keepup.log if line.startswith("started ")]
+    assert "".join(start[0] for start in starts) == "bbbbaaaa"
+    assert shown("b.de.s") == ["b", "neu", "s", "red", "old"] and keepup.close() == 0
+
+
+def test_lines_that_refresh_nothing():
+    keepup = start_with_old_tool(stderr=subprocess.PIPE)
+    keepup.send(refresh=False)
+    keepup.send(refresh="yes")
+    keepup.send(refresh=True, select="c")
+    keepup.send(refresh=True, write={"theme/dark": "x"})
+    for number in [2, 3, 4]:
+        assert next(keepup.process.stderr).startswith(f"keepup: line {number} is refused: ")
+    assert keepup.edit("theme", "blue\n") == [0, 0, 8]
+    assert keepup.log[0] == "revision 2 affects 8 previews" and keepup.close() == 1
+
+
+def test_refresh_leaves_the_project_file_unread():
+    keepup = start_with_old_tool()
+    write("project.json", "broken")
+    assert keepup.refresh() == [4, 8, 8] and keepup.close() == 0
 
 
 for test in [value for name, value in globals().items() if name.startswith("test_")]:
