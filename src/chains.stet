@@ -42,7 +42,8 @@ pub data Ended { at: Size, chain: Chain, ending: Ending }
 // A chain took this step's output without running it.
 pub data Reuse { preview: Text, revision: design.Revision, step: Text }
 
-// A step whose processes are alive. It has a key if its output may be reused.
+// A step whose processes are alive. It has a key if its output may be kept, and more chains may
+// wait for it.
 type Run {
   key: Digest?,
   capture: Capture,
@@ -415,10 +416,10 @@ fn Chains.end_step(edit self, at: Size, status: exec.ExitStatus, source: Store) 
   if @options.steps[chain.timings.size].reads is not none { @remove_or_warn(chain.step_folder()) }
 
   // All the copies are made before any next step starts, which could change the original.
-  if run.key is some(key) {
+  if run.key is not none or not waiting.is_empty() {
     began = Clock.monotonic()
     for edit other in waiting { @hand_over(chain.output(), edit other.1, time) }
-    @kept.keep(key, chain.output(), time)
+    if run.key is some(key) { @kept.keep(key, chain.output(), time) }
     @excuse_delay(began)
   }
 
@@ -494,8 +495,12 @@ pub fn Chains.stop(edit self, at: Size) {
   }
 }
 
-// Forgets what the tools have made so far, since they may have changed.
-pub fn Chains.refresh(edit self) { @kept.discard_all() }
+// Forgets what the tools have made so far, since they may have changed. A step that's running may
+// have an old one, so its output only goes to the chains that are already waiting for it.
+pub fn Chains.refresh(edit self) {
+  for _, edit run in @runs { run.key = none }
+  @kept.discard_all()
+}
 
 pub fn Chains.remove_workspace(self, chain: Chain) { @remove_or_warn("work/{chain.workspace()}") }
 

@@ -52,20 +52,26 @@ data Visit { pid: Int, step: Text, work: Text, beside: List<Text> }
 port Witness {
   note(visit: Visit)
   visits() -> List<Visit>
+  set_tool(text: Str)
+  tool() -> Text
 }
 
-shared type Notebook { visits: List<Visit> = [] }
+shared type Notebook { visits: List<Visit> = [], tool_text: Text = "" }
 
 Notebook is Witness {
   fn note(edit self, visit: Visit) { @visits.push(visit) }
   fn visits(self) -> List<Visit> { copy @visits }
+  fn set_tool(edit self, text: Str) { @tool_text = text }
+  fn tool(self) -> Text { copy @tool_text }
 }
 
 with Witness = Notebook {}
 
-// Prints its input, and then each of its files up to any #. It fails if one says BAD, ignores
-// SIGTERM if one says stubborn, and takes ten times as long if one says slow.
+// Prints its input, each of its files up to any #, and the tool as that was when the step began. It
+// fails if a file or the tool says BAD. It ignores SIGTERM if a file says stubborn, and takes ten
+// times as long if one says slow.
 fn run_step() -> u8 {
+  tool = Witness.tool()
   (name, some(digits)) = Env.args()[1].cut(' ') else panic("it has a time")
   usual_time = 1ms * (digits.to_int() else panic("it's a number"))
   input = io.read_stdin().utf8_lossy()
@@ -88,8 +94,8 @@ fn run_step() -> u8 {
     _ = tasks.sleep(time)
   }
 
-  if texts.has("BAD") { return 3 }
-  io.write_stdout(input + texts.map(text => "[{text.cut('#').0}]").join(""))
+  if texts.has("BAD") or tool == "BAD" { return 3 }
+  io.write_stdout(input + texts.map(text => "[{text.cut('#').0}]").join("") + tool)
   0
 }
 
@@ -294,6 +300,68 @@ test "kept outputs give their room to a step that needs it" with scenarios {
     main_host().edit_disk(disk => { disk.free_bytes = 50_000 })
     write(process, :a, "new")
     expect finish(process) == 0 and read_shown("a.en.s/preview.txt")?.size == 20_007
+  })
+}
+
+const refresh_line = `{"refresh":true}` + "\n"
+
+fn change_tool(process: HostProcess, text: Str) {
+  Witness.set_tool(text)
+  process.type_text(refresh_line)
+}
+
+const all_new = "[a][en]new[s]new[red]new"
+
+test "a refresh cancels outdated chains, and a preview shows what it did meanwhile" with scenarios {
+  with_plan(Plan { sizes: ["s"], steps: three_steps(1s) }, () => {
+    process = start()
+    settle_at(process, 1)
+    write(process, :a, "b")
+    pause(300ms)
+    write(process, :a, "a")
+    change_tool(process, "new")
+    pause(1s)
+    expect reported(process, "canceled") == ["a.en.s 2"]
+    expect read_shown("a.en.s/preview.txt") == "[a][en][s][red]"
+    expect finish(process) == 0 and read_shown("a.en.s/preview.txt") == all_new
+  })
+}
+
+test "a run that spans a refresh serves the chains that waited for it, and isn't kept"
+    with scenarios {
+  with_plan(Plan { steps: three_steps(1s) }, () => {
+    process = start("--max-stale 0s")
+    pause(500ms)
+    change_tool(process, "new")
+    expect finish(process) == 0 and runs_of("wording") == 2
+    expect reported(process, "reused").has("a.en.l 1 wording")
+    expect read_shown("revisions/a.en.s.1/preview.txt") == "[a][en][s]new[red]new"
+    expect read_shown("a.en.s/preview.txt") == all_new
+  })
+}
+
+test "a new chain takes neither the output nor the error of a run from before a refresh"
+    with scenarios {
+  old_tool = each("old", "BAD")
+  plan = Plan {
+    steps: [step("drawing", 3s, ["theme"]), Step { name: "size", run: "size 1", reads: none }],
+  }
+
+  with_plan(plan, () => {
+    process = start("--max-stale 0s")
+    settle_at(process, 1)
+
+    // With nothing kept, an edit has just a.en.l run the drawing that both previews need.
+    main_host().run_function(() => io.remove_tree("out/.keepup/kept") catch e { panic("{e}") })
+    Witness.set_tool(old_tool)
+    write(process, :l, "xl")
+    pause(1s)
+    change_tool(process, "new")
+    expect finish(process) == 0 and runs_of("drawing") == 3
+    expect reported(process, "failed").size == if old_tool == "BAD" { 1 } else { 0 }
+    for name in ["a.en.s", "a.en.l"] {
+      expect read_shown("{name}/preview.txt") is some(text) and text.starts_with("[red]new[a]")
+    }
   })
 }
 
