@@ -40,8 +40,10 @@ None.
 - A step that's running at a refresh still gives its output or its error to the chains that were
   already waiting for it. Its output isn't kept, and any other chain runs that work again, even
   beside it. A step that starts after the refresh is reused as usual, even in an outdated chain.
-- If a refresh can't discard the kept outputs, keepup exits with 2, as a start does. That line's
-  revision is then neither saved nor printed.
+- A refresh discards the kept outputs before its revision is saved. Their files are then removed a
+  few at a time, while edits and chains go on, and keepup isn't settled until they've gone. What a
+  signal or a crash leaves of them goes at the next start.
+- If the disk won't let a refresh discard or remove them, keepup exits with 2, as a start does.
 - A saved design in which a path is both a file and a folder still opens, and takes other edits.
   A preview shows an error if one of its steps would be given both, and a line that writes either
   is refused while the other stays. Removing the upper path takes both.

@@ -93,6 +93,9 @@ const open_files_per_chain = 6
 // What's open for a moment as a step is started, a revision is saved or a result is shown.
 const spare_open_files = 10
 
+// How long one call of `sweep` goes on for.
+const sweep_time = 20ms
+
 // The mode that lets a folder's owner list it and change it.
 const owner_rights = 0o700
 
@@ -201,8 +204,8 @@ fn Chains.key_of(self, chain: Chain, reusable: Work?) -> Digest? {
   given.key(outputs.digest(@folder, chain.last_output()) catch io.Error(_) { return none })
 }
 
-// No pipe is read while an output is copied or checked, which may hold up the running steps. They
-// get that time back, so that reuse can't make one of them time out.
+// No pipe is read while an output is copied, checked or swept, which may hold up the running steps.
+// They get that time back, so that reuse can't make one of them time out.
 fn Chains.excuse_delay(edit self, since: MonotonicTime) {
   now = Clock.monotonic()
   for at, edit run in @runs {
@@ -372,11 +375,12 @@ fn Capture.discard_output(edit self, take failure: OutputFailure) {
 }
 
 // An output may take up to half of the room on the disk. So a step that never stops printing fails
-// while edits, errors and other previews can still be saved. Kept outputs give up their room first.
+// while edits, errors and other previews can still be saved. Discarded outputs give up their room
+// first, and then kept ones.
 fn add_leaving_room(output: io.File, bytes: [u8], edit spare: Kept) {
   while Disk.free_space(output.handle) is :ok(free)
       and output.size() + bytes.size > free - bytes.size {
-    if not spare.drop_oldest() { fail output.error(:too_large) }
+    if not spare.sweep_one() and not spare.drop_oldest() { fail output.error(:too_large) }
   }
 
   output.add(bytes)
@@ -500,6 +504,15 @@ pub fn Chains.stop(edit self, at: Size) {
 pub fn Chains.refresh(edit self) {
   for _, edit run in @runs { run.key = none }
   @kept.discard_all()
+}
+
+pub fn Chains.has_litter(self) -> Bool { @kept.has_litter() }
+
+// Removes some of what a refresh discarded. There may be too much to keep the edits waiting for.
+pub fn Chains.sweep(edit self) {
+  began = Clock.monotonic()
+  while Clock.monotonic() - began < sweep_time and @kept.sweep_one() {}
+  @excuse_delay(began)
 }
 
 pub fn Chains.remove_workspace(self, chain: Chain) { @remove_or_warn("work/{chain.workspace()}") }

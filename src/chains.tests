@@ -102,6 +102,16 @@ test "an output may take half of the room on the disk, and no more" {
   expect (chains.run_to_end().ending is :succeeded(_)) == fits
 }
 
+test "discarded outputs that haven't been removed yet give their room to a step" {
+  var chains = chains_of(["large"])
+  chains.folder.save("printed", "x".repeat(300_000))
+  chains.kept.keep(design.digest_of("old"), "printed", 1s)
+  chains.refresh()
+  expect chains.start(0, preview, store_with([])) is none
+  Fs.free_bytes = 100_000
+  expect chains.run_to_end().ending is :succeeded(_)
+}
+
 test "an output that can't be saved gives its room back at once" {
   var chains = chains_of(["large"])
   expect chains.start(0, preview, store_with([])) is none

@@ -3,6 +3,7 @@
 // cut has damaged no longer matches its digest.
 //
 //   kept/KEY.DIGEST.MICROSECONDS.LAST_USE   what a successful run printed
+//   discarded/                              outputs that are never used again, until they're removed
 import io
 import sorted { SortedMap }
 import system
@@ -19,6 +20,8 @@ pub type Kept {
   by_use: SortedMap<Int, Digest> = SortedMap.new(),
   used: Int = 0,
   next_use: Int = 0,
+  // The discarded paths that are still to be removed, last first. A folder comes before its files.
+  litter: List<Text> = [],
 }
   // What's kept is within the limit, where each output counts as its size or as 4 KiB.
   claim @used == @by_key.values().sum(output => max(output.size, 4096))
@@ -29,7 +32,8 @@ pub type Mib = Int where it >= 0
 
 fn Output.cost(self) -> Int { max(@size, 4 << 10) }
 
-fn Output.path(self, key: Digest) -> Text { "kept/{key}.{@digest}.{@time.micros()}.{@last_use}" }
+fn Output.name(self, key: Digest) -> Text { "{key}.{@digest}.{@time.micros()}.{@last_use}" }
+fn Output.path(self, key: Digest) -> Text { "kept/{@name(key)}" }
 
 // Returns none for anything that isn't a kept output.
 fn read_entry(entry: io.Entry) -> (Digest, Output)? {
@@ -57,20 +61,35 @@ pub fn Kept.open(take folder: io.Folder, limit: Mib, is_warm: Bool) -> Kept {
     kept.take_over()
   } else {
     kept.discard_all()
+    while kept.sweep_one() {}
   }
 
   kept
 }
 
+// Removing all the files may take many seconds, so that's left to `sweep_one`.
 pub fn Kept.discard_all(edit self) {
+  if @folder.stat("kept") is not none {
+    // They go in one step, so that a crash can't leave some for a later start with --warm.
+    bin = if @litter.is_empty() { "discarded" } else { "discarded/{@litter.size}" }
+    @folder.rename("kept", bin)
+    @litter.push(bin)
+    for key, output in @by_key { @litter.push("{bin}/{output.name(key)}") }
+  }
+
   @by_key.clear()
   @by_use = SortedMap.new()
   @used = 0
-  if @folder.stat("kept") is none { return }
+}
 
-  // They go in one step, so that a crash can't leave some for a later start with --warm.
-  @folder.rename("kept", "discarded")
-  @folder.remove_tree("discarded", durable: false)
+pub fn Kept.has_litter(self) -> Bool { not @litter.is_empty() }
+
+// Removes something that was discarded. Returns false if there's nothing left.
+pub fn Kept.sweep_one(edit self) -> Bool {
+  path = @litter.last() else return false
+  @folder.remove_tree(path, durable: false)
+  _ = @litter.pop()
+  true
 }
 
 fn Kept.take_over(edit self) {

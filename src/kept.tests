@@ -117,8 +117,13 @@ test "a warm start removes what isn't a kept output, or would be a second one fo
 }
 
 test "a power cut during a plain start or a discard leaves all of the kept outputs or none" {
-  is_start = each(true, false)
+  (is_start, has_litter) = each((true, false), (false, false), (false, true))
   var kept = open()
+  if has_litter {
+    kept.make("c", 2)
+    kept.discard_all()
+  }
+
   for name in ["a", "b"] { kept.make(name, 2) }
   io.sync_tree("state")
   Fs.power_loss_after = each(0..8)
@@ -137,6 +142,19 @@ test "a power cut during a plain start or a discard leaves all of the kept outpu
   expect not io.exists("state/discarded")
 }
 
+test "discarded files go one at a time, even if more are discarded meanwhile" {
+  var kept = open()
+  for _ in 0..3 {
+    for name in ["a", "b"] { kept.make(name, 2) }
+    kept.discard_all()
+    _ = kept.sweep_one()
+  }
+
+  var left = List<Int>()
+  while kept.sweep_one() { left.push(Fs.files.size) }
+  expect left == [2, 2, 1, 1, 0, 0] and not io.exists("state/discarded")
+}
+
 table Sample | size: Size {
   a          | 0
   b          | 5000
@@ -146,7 +164,7 @@ table Sample | size: Size {
   f          | 1_100_000
 }
 
-type Action = make(Sample) | reuse(Sample) | restart_warm | restart | discard
+type Action = make(Sample) | reuse(Sample) | restart_warm | restart | discard | sweep
 type Actions = List<Action> where it.size <= 16
 
 test "the output that was least recently made or reused goes first" (actions: Actions) {
@@ -170,8 +188,8 @@ test "the output that was least recently made or reused goes first" (actions: Ac
       :discard => {
         kept.discard_all()
         oldest_first.clear()
-        expect not io.exists("state/discarded")
       }
+      :sweep => _ = kept.sweep_one()
     }
 
     while oldest_first.sum(sample => max(sample.size, 4096)) > 1 << 20 {
@@ -179,5 +197,6 @@ test "the output that was least recently made or reused goes first" (actions: Ac
     }
 
     expect kept_bytes() == oldest_first.sum(sample => max(sample.size, 4096))
+    expect io.exists("state/discarded") == kept.has_litter()
   }
 }

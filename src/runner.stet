@@ -19,7 +19,8 @@ pub data Options { limits: schedule.Limits, nearly_done: pace.Percent }
 // How often the loop looks at the time while there's work to do. It sleeps when there's none.
 const tick = 100ms
 
-// While chains end without running a step, the loop waits just long enough to look at its pipes.
+// While chains end without running a step, or discarded outputs are being removed, the loop waits
+// just long enough to look at its pipes.
 const glance = 1ms
 
 // The page lists every preview, so it's written at most this often while they're changing.
@@ -107,12 +108,16 @@ pub fn Runner.is_all_well(self) -> Bool {
     and @previews.all(preview => @gallery.exhibit(preview.name())?.outcome is some(:built(_)))
 }
 
+// Until the discarded outputs have gone, what's on the disk may be over the limit.
+fn Runner.is_settled(self) -> Bool { @schedule.is_settled() and not @chains.has_litter() }
+
 fn Runner.keep_up(edit self) {
   // Each round begins with a wait, so that a selection that's already in the pipe counts from the
   // first chain on.
-  while @is_input_open or not @schedule.is_settled() {
-    is_idle = @schedule.is_settled() and not @gallery.has_lingering()
-    arrival = @wait(if is_idle { forever } else if @chains.has_endings() { glance } else { tick })
+  while @is_input_open or not @is_settled() {
+    is_idle = @is_settled() and not @gallery.has_lingering()
+    is_busy = @chains.has_endings() or @chains.has_litter()
+    arrival = @wait(if is_idle { forever } else if is_busy { glance } else { tick })
     if tasks.is_canceled() { return }
 
     // A signal takes effect between rounds, so that the schedule and the gallery always agree.
@@ -123,7 +128,7 @@ fn Runner.keep_up(edit self) {
 }
 
 fn Runner.play_round(edit self, take arrival: Arrival) {
-  was_settled = @schedule.is_settled()
+  was_settled = @is_settled()
   previous = @schedule.latest
 
   endings = @read_pipes(arrival)
@@ -136,8 +141,9 @@ fn Runner.play_round(edit self, take arrival: Arrival) {
   // A revision is saved before it's built, so that a restart can't go back behind what's shown.
   @store.save(@chains.designs_in_use())
   @start_chains()
+  if @chains.has_litter() { @chains.sweep() }
 
-  if @schedule.is_settled() and (not was_settled or @schedule.latest > previous) {
+  if @is_settled() and (not was_settled or @schedule.latest > previous) {
     @report("settled at revision {@schedule.latest}")
   }
 

@@ -7,6 +7,7 @@ import json
 import os
 import resource
 import shutil
+import signal
 import subprocess
 
 FILES = ["screens/a", "screens/b", "words/en", "words/de", "sizes/s", "sizes/l", "theme", "notes"]
@@ -268,7 +269,8 @@ def test_few_open_files():
 
         keepup = Keepup("--jobs", "100", preexec_fn=set_limit, stderr=subprocess.DEVNULL)
         assert keepup.settle() == [4, 8, 8], limit
-        assert keepup.edit("theme", "blue\n") == [0, 0, 8] and keepup.close() == 0, limit
+        assert keepup.edit("theme", "blue\n") == [0, 0, 8], limit
+        assert keepup.refresh() == [4, 8, 8] and keepup.close() == 0, limit
 
 
 def start_with_old_tool(*options, **setup):
@@ -354,6 +356,36 @@ def test_refresh_leaves_the_project_file_unread():
     keepup = start_with_old_tool()
     write("project.json", "broken")
     assert keepup.refresh() == [4, 8, 8] and keepup.close() == 0
+
+
+def test_refresh_with_the_most_kept_outputs():
+    """Removing them takes seconds, which holds up no edit, no preview and no signal."""
+    def start(*options):
+        return Keepup(*options, steps=[("drawing", ["theme"], "cat theme")],
+                      names=("a", "en", "s"), source=())
+
+    def plant_outputs(count):
+        os.makedirs("out/.keepup/kept", exist_ok=True)
+        for at in range(count):
+            os.mknod(f"out/.keepup/kept/{at:064x}.{0:064x}.1.{at}")
+
+    plant_outputs((1024 << 20) // 4096)
+    keepup = start("--warm")
+    keepup.settle()
+    for revision, theme in [(2, "blue"), (3, "green")]:
+        keepup.send(refresh=True, write={"theme": theme})
+        assert f"built a.en.s {revision}\n" in keepup.process.stdout
+    keepup.process.terminate()
+    assert keepup.process.wait() == -signal.SIGTERM and os.path.exists("out/.keepup/discarded")
+    assert "keepup has stopped." in read("out/index.html")
+
+    # The next start removes the rest. After its own refresh, it only settles once all have gone.
+    plant_outputs(20_000)
+    keepup = start("--warm")
+    keepup.settle()
+    assert shown("a.en.s") == ["green"] and not os.path.exists("out/.keepup/discarded")
+    assert keepup.refresh() == [1] and not os.path.exists("out/.keepup/discarded")
+    assert len(os.listdir("out/.keepup/kept")) == 1 and keepup.close() == 0
 
 
 for test in [value for name, value in globals().items() if name.startswith("test_")]:
