@@ -394,7 +394,12 @@ fn Reads.files(self, language: File, size: File) -> List<File> {
 const model_previews: List<(File, File)> = [(:en, :s), (:en, :l), (:de, :s), (:de, :l)]
 
 // A plain model, which keeps every revision and runs every step afresh.
-data Model { steps: [Reads; 3], designs: List<Map<File, Text>> }
+data Model {
+  steps: [Reads; 3],
+  designs: List<Map<File, Text>>,
+  // The revisions that were refreshes. Each brought a new tool, which prints that number.
+  refreshes: List<Int> = [],
+}
 
 fn Model.new(steps: [Reads; 3]) -> Model {
   Model { steps, designs: [Map.of(File.all, file => (file, Text(file.first)))] }
@@ -413,6 +418,14 @@ fn Model.revise(edit self, changes: [(File, Str)]) {
   @designs.push(next)
 }
 
+fn Model.tool_at(self, revision: Int) -> Text {
+  if @refreshes.last_where(refresh => refresh <= revision) is some(found) {
+    "({found})"
+  } else {
+    ""
+  }
+}
+
 // Returns the file that a preview of this revision has, and its text.
 fn Model.afresh(self, language: File, size: File, revision: Int) -> (Text, Text) {
   var printed = ""
@@ -425,6 +438,8 @@ fn Model.afresh(self, language: File, size: File, revision: Int) -> (Text, Text)
 
       printed.add("[{text.cut('#').0}]")
     }
+
+    printed.add(@tool_at(revision))
   }
 
   ("preview.txt", printed)
@@ -440,8 +455,17 @@ fn Model.look(self, is_settled: Bool) {
     }
 
     (file, text) = @afresh(language, size, revision)
-    expect read_shown("revisions/{name}.{revision}/{file}") == text
+    var shown = read_shown("revisions/{name}.{revision}/{file}") else "nothing"
+
+    // A chain that was running at a refresh may have used the newer tool too, but none an older
+    // one.
+    for later in @refreshes.filter(refresh => refresh > revision) {
+      shown = shown.replace(@tool_at(later), @tool_at(revision))
+    }
+
+    expect shown == text
     if is_settled {
+      expect @refreshes.all(refresh => refresh <= revision)
       expect (file, text) == @afresh(language, size, @designs.size)
     }
   }
@@ -472,8 +496,8 @@ table Contents | text: Str {
 
 type Jobs = Int where 1 <= it <= 4
 type Tenths = Int where 0 <= it <= 20
-type Action = write(File, Contents) | idle(Tenths) | kill(is_warm: Bool)
-type Actions = List<Action> where it.size <= 12
+type Action = write(File, Contents) | idle(Tenths) | kill(is_warm: Bool) | refresh
+type Actions = List<Action> where it.size <= 16
 
 // Plays the actions, and judges the previews after each of them and at the end.
 fn play(steps: [Reads; 3], options: Str, actions: [Action]) {
@@ -486,6 +510,11 @@ fn play(steps: [Reads; 3], options: Str, actions: [Action]) {
         write(process, file, contents.text)
       }
       :idle(tenths) => pause(100ms * tenths)
+      :refresh => {
+        model.revise([])
+        model.refreshes.push(model.designs.size)
+        change_tool(process, model.tool_at(model.designs.size))
+      }
       :kill(is_warm) => {
         process.signal(:kill)
         expect process.wait_for_exit(1s) is not none
@@ -503,6 +532,7 @@ fn play(steps: [Reads; 3], options: Str, actions: [Action]) {
   model.look(is_settled: true)
 }
 
+// A refresh lets the same work run twice, even at once, so it has a test of its own below.
 test "whatever is edited, canceled or killed, a preview is what running every step would give" (
   steps: [Reads; 3],
   jobs: Jobs,
@@ -510,7 +540,7 @@ test "whatever is edited, canceled or killed, a preview is what running every st
 ) with scenarios {
   set_time_limit(120s)
   with_plan(Model.new(steps).plan(), () => {
-    play(steps, "--jobs {jobs} --nearly-done 100", actions)
+    play(steps, "--jobs {jobs} --nearly-done 100", actions.filter(action => action is not :refresh))
     for visit in Witness.visits() {
       expect visit.beside.size < jobs and not visit.beside.has(visit.work)
     }
@@ -524,9 +554,24 @@ test "if nothing is stopped, no work that succeeds is done twice" (
 ) with scenarios {
   set_time_limit(120s)
   with_plan(Model.new(steps).plan(), () => {
-    play(steps, "--jobs {jobs} --max-stale 0s", actions.filter(action => action is not :kill(_)))
+    edits = actions.filter(action => action is :write(_, _) | :idle(_))
+    play(steps, "--jobs {jobs} --max-stale 0s", edits)
     works = Witness.visits().map(visit => visit.work).filter(work => not work.contains("BAD"))
     expect Set.of(works).size == works.size
+  })
+}
+
+test "whenever the tool is changed and refreshed, no later revision has the old one's work" (
+  steps: [Reads; 3],
+  jobs: Jobs,
+  may_cancel: Bool,
+  actions: Actions,
+) with scenarios {
+  set_time_limit(120s)
+  with_plan(Model.new(steps).plan(), () => {
+    max_stale = if may_cancel { "5s" } else { "0s" }
+    play(steps, "--jobs {jobs} --max-stale {max_stale}", actions)
+    for visit in Witness.visits() { expect visit.beside.size < jobs }
   })
 }
 
@@ -551,5 +596,49 @@ test "after a crash, a power cut or a bad disk, a warm start shows the right pre
       expect read_shown("a.en.{name}/preview.txt") == "[a][en][{name}][red]"
       expect read_shown("a.de.{name}/preview.txt") == "[a][new][{name}][red]"
     }
+  })
+}
+
+// Builds the one preview with the old tool, and makes sure that a power cut leaves what's kept.
+fn with_old_outputs(scene: fn()) {
+  with_plan(Plan { sizes: ["s"], steps: three_steps(100ms) }, () => {
+    expect finish(start()) == 0
+    main_host().run_function(() => io.sync_tree("out") catch e { panic("{e}") })
+    Witness.set_tool("new")
+    scene()
+  })
+}
+
+// Revision 2 is a warm start, and 3 its refresh, so the next start is 4 just if that was saved.
+fn expect_refresh_to_last(printed: Str) {
+  expect finish(start_command("project.json out --warm")) == 0
+  is_saved = read_shown("a.en.s/revision") == "4\n"
+  expect is_saved or not printed.contains("revision 3")
+  if is_saved { expect read_shown("a.en.s/preview.txt") == all_new }
+}
+
+test "after a crash, a power cut or a bad disk, a refresh that was saved has discarded for good"
+    with scenarios {
+  set_time_limit(120s)
+  with_old_outputs(() => {
+    var printed = ""
+    simulate(() => {
+      printed = scenarios.run_command("project.json out --warm", input: refresh_line).stdout
+    })
+
+    expect_refresh_to_last(printed)
+  })
+}
+
+test "a refresh that can't discard the outputs stops keepup, and isn't saved" with scenarios {
+  with_old_outputs(() => {
+    process = start("--warm")
+    settle_at(process, 2)
+    main_host().edit_disk(disk => { disk.failing_changes = [0] })
+    process.type_text(refresh_line)
+    expect process.wait_for_exit(1s) == 2 and not process.stderr().contains("refused")
+    expect process.stdout().ends_with("settled at revision 2\n")
+    expect read_shown("index.html") is some(page) and page.contains("0 of 1 preview")
+    expect finish(start("--warm")) == 0 and read_shown("a.en.s/revision") == "3\n"
   })
 }
