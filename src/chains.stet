@@ -217,6 +217,8 @@ fn Chains.excuse_delay(edit self, since: MonotonicTime) {
 
 // A run that's being stopped counts too, so that its work doesn't start again beside it.
 fn Chains.runner_of(self, key: Digest) -> Size? {
+  claim if result is some(at) { @runs.get(at) is some(run) and run.key == key }
+
   for at, run in @runs {
     if run.key == key { return at }
   }
@@ -502,6 +504,9 @@ pub fn Chains.stop(edit self, at: Size) {
 // Forgets what the tools have made so far, since they may have changed. A step that's running may
 // have an old one, so its output only goes to the chains that are already waiting for it.
 pub fn Chains.refresh(edit self) {
+  claim every _, run in @runs { run.key is none }
+  claim if succeeds { Kept.discard_all returned _ }
+
   for _, edit run in @runs { run.key = none }
   @kept.discard_all()
 }

@@ -69,6 +69,8 @@ pub fn Kept.open(take folder: io.Folder, limit: Mib, is_warm: Bool) -> Kept {
 
 // Removing all the files may take many seconds, so that's left to `sweep_one`.
 pub fn Kept.discard_all(edit self) {
+  claim if succeeds { @used == 0 and @by_key.is_empty() }
+
   if @folder.stat("kept") is not none {
     // They go in one step, so that a crash can't leave some for a later start with --warm.
     bin = if @litter.is_empty() { "discarded" } else { "discarded/{@litter.size}" }

@@ -79,6 +79,7 @@ pub fn Runner.run(edit self, take first_change: Edit) {
   // Until the end, chains are only started and stopped where claims tie that to the schedule.
   claim never uses Chains.start except [Runner.start_chains]
   claim never uses Chains.stop except [Runner.cancel_wasteful_chains]
+  claim never uses Chains.refresh except [Runner.handle_line]
 
   _ = @store.revise(first_change)
   @announce(@every_preview())
@@ -204,6 +205,19 @@ fn Runner.handle_input(edit self, input: Stdin.read) {
 }
 
 fn Runner.handle_line(edit self) {
+  // It refreshes just when the line asks for that and is accepted.
+  claim before Chains.refresh(_) {
+    any Runner.apply(_, accepted) returned _ { accepted.is_refresh }
+  }
+
+  claim after Runner.apply(_, accepted) returned _ {
+    if accepted.is_refresh { Chains.refresh called }
+  }
+
+  claim if Runner.refuse called {
+    Chains.refresh never called and identical(self, Runner { ..old self, has_refused_a_line: true })
+  }
+
   message = messages.parse(@lines.line(), @plan.screens) catch e { return @refuse("{e}") }
   is_refresh = message.is_refresh
   @apply(message) catch e { return @refuse("{e}") }
@@ -221,6 +235,21 @@ fn Runner.apply(edit self, take message: messages.Message) {
   // A line that's refused changes nothing, not even the selection.
   claim if fails { identical(self, old self) }
   claim if succeeds and (old message).change is not none { Store.revise returned _ }
+
+  // A refresh makes one revision, and no preview counts as up to date until it shows that.
+  claim if succeeds and (old message).is_refresh {
+    @store.design.revision == old @store.design.revision + 1
+      and every preview in @schedule.previews {
+        preview.shown < preview.wanted and preview.wanted == @store.design.revision
+      }
+  }
+
+  // No file changes unless the line writes or removes something.
+  claim if (old message).change is none {
+    every path: project.DesignPath {
+      @store.design.files.get(path) == (old @store).design.files.get(path)
+    }
+  }
 
   if message.is_refresh and message.change is none { message.change = some(Map()) }
   changed = if take message.change is some(change) { some(@store.revise(change)) } else { none }
