@@ -16,9 +16,9 @@ None.
    its folder's, and haven't written again.
 9. No line that's accepted makes a path both a file and a folder, and a refused line changes
    nothing.
-10. So long as I keep my promises about `reads` and `--warm`, and refresh when I change a tool, reuse
-    never changes a preview. It's byte for byte what running every step afresh on its revision would
-    give.
+10. So long as I keep my promises about `reads` and `--warm`, and refresh when I change a tool,
+    reuse never changes a preview. It's byte for byte what running every step afresh on its revision
+    would give.
 11. Canceling one preview's chain never fails or strands another preview.
 12. Once keepup has settled, the kept outputs are within my limit.
 13. A refresh by itself changes no file of my design.
@@ -35,8 +35,8 @@ None.
   goes next. The count starts again whenever a chain starts while none is waiting like that.
 - Past the stale limit, a hung step keeps its job until `--timeout`, even if an edit mends it.
 - keepup waits while nobody reads its output. A step that's held up meanwhile may show a timeout.
-- A changed tool needs a refresh, or a restart without `--warm`. Each is a new revision that rebuilds
-  every preview. A chain that's running as a tool changes may use both versions.
+- A changed tool needs a refresh, or a restart without `--warm`. Each is a new revision that
+  rebuilds every preview. A chain that's running as a tool changes may use both versions.
 - A step that's running at a refresh still gives its output or its error to the chains that were
   already waiting for it. Its output isn't kept, and any other chain runs that work again, even
   beside it. A step that starts after the refresh is reused as usual, even in an outdated chain.
@@ -63,8 +63,8 @@ None.
   run's time instead, and a chain that's waiting for a run is as far into its step as that run is.
 - When a chain is canceled while others wait for its run, the run is stopped. Once its processes
   have gone, the chain that has waited longest starts it again, with a new `--timeout`.
-- The time that keepup spends copying, checking and discarding outputs for reuse doesn't count toward
-  a running step's `--timeout`, since the step may be held up meanwhile.
+- The time that keepup spends copying, checking and discarding outputs for reuse doesn't count
+  toward a running step's `--timeout`, since the step may be held up meanwhile.
 - `PREVIEW_PROJECT` is one of the variables that make work the same, so after the project file moves
   to another folder, `--warm` reuses nothing.
 - The disk has room for kept outputs while they take at most half of what would be free without

@@ -38,7 +38,8 @@ def write(path, text):
 class Keepup:
     """A run of the program in the current folder. Each step adds its name to the file `runs`."""
 
-    def __init__(self, *options, steps=STEPS, names=("a b", "en de", "s l"), source=IMPORT, **setup):
+    def __init__(self, *options, steps=STEPS, names=("a b", "en de", "s l"), source=IMPORT,
+                 **setup):
         screens, languages, sizes = (words.split() for words in names)
         self.previews = [".".join(parts) for parts in itertools.product(screens, languages, sizes)]
         self.steps = [name for name, _, _ in steps]
