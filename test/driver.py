@@ -1,0 +1,56 @@
+"""Drives the built program, $PROGRAM, for the scripts that import this."""
+import glob
+import json
+import os
+import subprocess
+
+
+def read(path):
+    with open(path) as file:
+        return file.read()
+
+
+def write(path, text):
+    os.makedirs(os.path.dirname(path), exist_ok=True)
+    with open(path, "w") as file:
+        file.write(text)
+
+
+class Project:
+    """A project with one language and one size, in a new folder. Its screens are s0, s1 and so on.
+
+    A step is a shell line, or a pair of one and its `reads`.
+    """
+
+    def __init__(self, folder, screens, steps, reads=("d",)):
+        self.folder = folder
+        self.screens = [f"s{at}" for at in range(screens)]
+        write(f"{folder}/project.json", json.dumps({
+            "screens": self.screens, "languages": ["en"], "sizes": ["s"], "reads": reads,
+            "extension": "txt",
+            "steps": [
+                {"name": f"step{at}", "run": step} if isinstance(step, str)
+                else {"name": f"step{at}", "run": step[0], "reads": step[1]}
+                for at, step in enumerate(steps)
+            ],
+        }))
+
+    def start(self, *options):
+        return Keepup(
+            [os.environ["PROGRAM"], f"{self.folder}/project.json", f"{self.folder}/out", *options],
+            stdin=subprocess.PIPE, stdout=subprocess.PIPE, stderr=subprocess.PIPE, text=True)
+
+    def shown(self):
+        """Lists each preview's picture or error."""
+        return [
+            read(path) for screen in self.screens
+            for path in glob.glob(f"{self.folder}/out/{screen}.en.s/*.txt")
+        ]
+
+
+class Keepup(subprocess.Popen):
+    def finish(self):
+        """Ends the input, and returns the exit code. Nothing may be on standard error."""
+        _, errors = self.communicate()
+        assert errors == "", errors
+        return self.returncode
