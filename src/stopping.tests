@@ -1,0 +1,123 @@
+// These tests stop the real main by signals, on a simulated machine. test/stopping.py sends real
+// ones.
+import io
+import sockets
+import system
+import tasks
+import unix
+import server/scenarios { HostProcess, main_host, process_with_pid, start_command }
+import ./main as keepup
+
+const screens: List<Text> = ["a", "b", "c"]
+
+// The first step is the same work for every screen, so chains also wait for each other's runs.
+const project_file = `
+  {
+    "screens": ["a", "b", "c"], "languages": ["en"], "sizes": ["s"], "reads": ["theme", "{screen}"],
+    "steps": [
+      {"name": "words", "run": "words", "reads": ["theme"]},
+      {"name": "draw", "run": "draw", "reads": ["{screen}"]}
+    ],
+    "extension": "txt"
+  }
+  `
+
+shared port Steps = Register { add, pids }
+
+type Register { started: List<Int> = [] }
+
+fn Register.add(edit self, pid: Int) { @started.push(pid) }
+fn Register.pids(self) -> List<Int> { copy @started }
+
+with Steps = Register {}
+
+// Prints its input and the theme, if it has that, and later the rest of its picture. An obliging
+// tool leaves the rest out when it's told to stop, and exits with 0.
+fn run_step(is_obliging: Bool) -> u8 {
+  Steps.add(Process.pid())
+  theme = io.read_text("theme") catch io.Error { reason: :missing, .. } { "" }
+  io.write_stdout(concat([io.read_stdin(), "<{theme}"]))
+  work = if is_obliging {
+    sockets.until_signal([:int, :term, :hup], 1h, () => tasks.sleep(100ms)).0
+  } else {
+    tasks.sleep(100ms)
+  }
+
+  if work is :woke { io.write_stdout(">") }
+  0
+}
+
+fn picture_of(theme: Str) -> Text { "<{theme}><>" }
+
+fn writing(path: Str, text: Str) -> Text { `{"write":{"` + path + `":"` + text + `"}}` + "\n" }
+
+fn pause(time: Duration) { _ = tasks.sleep(time) }
+
+// Starts keepup, and waits until every preview is red, at revision 1.
+fn with_keepup(is_obliging: Bool, scene: fn(HostProcess)) {
+  scenarios.run(
+    keepup.main,
+    autostart: false,
+    files: [("project.json", project_file), ("design/theme", "red")],
+    other_programs: _ => run_step(is_obliging) catch e { io.report(4, "{e}") },
+    () => {
+      process = start_command("project.json out --import design --jobs 2")
+      expect scenarios.becomes_true(1m, () => process.stdout().contains("settled"))
+      scene(process)
+    },
+  )
+}
+
+fn read_shown(path: Str) -> Text {
+  main_host().run_function(() => io.read_text(system.any_path("out/{path}")) catch e { "{e}" })
+}
+
+fn pictures() -> List<Text> {
+  screens.map(screen => read_shown("{screen}.en.s/preview.txt"))
+}
+
+fn expect_warm_start_to_show(theme: Str) {
+  expect scenarios.run_command("project.json out --warm").exit_code == 0
+  expect pictures() == List.filled(3, picture_of(theme))
+}
+
+table Request | signal: unix.SignalKind | exit_code: Int {
+  interrupt   | :int                    | 130
+  terminate   | :term                   | 143
+  hang_up     | :hup                    | 129
+}
+
+type Millis = Int where 0 <= it <= 300
+
+// Holds keepup up for a while, as it saves an edit that no preview reads.
+fn keep_busy(process: HostProcess, time: Duration) {
+  _ = main_host().edit_disk(disk => disk.stall("out/.keepup/files"))
+  process.type_text(writing("notes", "busy"))
+  pause(time)
+  process.type_text(writing("notes", "done"))
+  _ = main_host().edit_disk(disk => disk.stall(none))
+}
+
+test "whenever keepup and then its steps are signaled, every picture is whole, now and later" (
+  request: Request,
+  is_obliging: Bool,
+  idle: Millis,
+  busy: Millis,
+  delay: Millis,
+) with scenarios {
+  with_keepup(is_obliging, process => {
+    process.type_text(writing("theme", "blue"))
+    pause(20ms + 1ms * idle)
+    keep_busy(process, 1ms * busy)
+    pause(100us * delay)
+    process.signal(request.signal)
+    for pid in Steps.pids() { process_with_pid(pid).signal(request.signal) }
+
+    expect process.wait_for_exit(1s) == request.exit_code and process.stderr() == ""
+    for picture in pictures() {
+      expect picture == picture_of("red") or picture == picture_of("blue")
+    }
+
+    expect_warm_start_to_show("blue")
+  })
+}
