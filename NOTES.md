@@ -25,6 +25,7 @@ None.
 14. A line that's refused refreshes nothing.
 15. A preview at a refresh's revision, or a later one, has nothing from a run that began before that
     refresh, even after a crash and a start with `--warm`.
+16. Stopping keepup by SIGINT, SIGTERM or SIGHUP spoils no picture, then or after `--warm`.
 
 ## Other rules that a user would notice
 - A preview that an edit doesn't affect keeps its revision, and counts as up to date.

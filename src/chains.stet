@@ -15,6 +15,7 @@ import ./project { DesignPath, Preview }
 import ./store { Store }
 import ./work { Work }
 import ./outputs
+import ./stopping
 
 pub data Options {
   steps: project.Steps,
@@ -340,6 +341,12 @@ pub fn Chains.has_endings(self) -> Bool { not @endings.is_empty() }
 // Saves what the steps have written, and moves each chain whose step has ended on to its next one.
 // Returns a chain that has ended, if there is one.
 pub fn Chains.advance(edit self, source: Store) -> Ended? {
+  // A shutdown signals the steps too, and one may then exit with 0 though it's half done. So a
+  // step's end only counts if keepup still had no signal once it had heard of that end.
+  claim before Chains.end_step(_, _, _, _) {
+    after children.Children.next returned _ { stopping.is_asked returned false }
+  }
+
   while @commands.next() is some(event) {
     match event {
       :output(at, bytes) => if not @runs[at].capture.add_output(bytes, edit @kept) {
@@ -347,7 +354,7 @@ pub fn Chains.advance(edit self, source: Store) -> Ended? {
       }
       :error(at, bytes) => @runs[at].capture.add_errors(bytes)
       :writable(_) => panic("nothing is sent to a step")
-      :exited(at, result) => @end_step(at, result.status, source)
+      :exited(at, result) => if not stopping.is_asked() { @end_step(at, result.status, source) }
     }
   }
 

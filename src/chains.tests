@@ -17,7 +17,8 @@ fn shell() -> FakeExec {
 
 with Fs, Disk, Disks, FileInfo, FileControl = FakeDisk.new(),
   Exec, Scripts = shell(),
-  Net = FakeStreams.new()
+  Net = FakeStreams.new(),
+  stopping.Requests = stopping.Listener {}
 
 const preview = Preview { screen: "apply", language: "de", size: "small", inputs: ["a"] }
 

@@ -15,6 +15,7 @@ import ./store { Store }
 import ./pace
 import ./project
 import ./schedule
+import ./stopping
 
 // Keeps a folder of previews up with the edits that arrive on standard input.
 data Arguments {
@@ -132,8 +133,11 @@ fn main() -> u8 {
   arguments = cli.read<Arguments>("keepup") catch e { return cli.report(e) }
 
   // A signal cancels the work, which then needs long enough to stop its commands and to save.
-  (exit_code, received) = sockets.until_signal([:int, :term, :hup], chains.grace + 5s, () => {
-    run(arguments) catch e { io.report(2, "keepup: {e}") }
+  grace = chains.grace + 5s
+  (exit_code, received) = sockets.until_signal(stopping.signals, grace, () => {
+    stopping.listen(grace, listener => with stopping.Requests = listener {
+      run(arguments) catch e { io.report(2, "keepup: {e}") }
+    })
   })
 
   if received is some(signal) { Signals.exit_with_signal(signal) }
