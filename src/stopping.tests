@@ -121,3 +121,19 @@ test "whenever keepup and then its steps are signaled, every picture is whole, n
     expect_warm_start_to_show("blue")
   })
 }
+
+fn page_has(text: Str) -> Bool { read_shown("index.html").contains(text) }
+
+test "a signal keeps an edit that takes ten seconds to save" with scenarios {
+  with_keepup(false, process => {
+    _ = main_host().edit_disk(disk => disk.stall("out/.keepup/files"))
+    process.type_text(writing("theme", "blue"))
+    pause(500ms)
+    process.signal(:term)
+    pause(10s)
+    _ = main_host().edit_disk(disk => disk.stall(none))
+    expect process.wait_for_exit(1s) == 143 and process.stderr() == ""
+    expect page_has("Revision 2</h1>\n<p>0 of 3 previews are up to date. keepup has stopped.")
+    expect_warm_start_to_show("blue")
+  })
+}

@@ -1,8 +1,12 @@
 """Drives the built program, $PROGRAM, for the scripts that import this."""
+import fcntl
 import glob
 import json
 import os
 import subprocess
+import sys
+import termios
+import time
 
 
 def read(path):
@@ -14,6 +18,18 @@ def write(path, text):
     os.makedirs(os.path.dirname(path), exist_ok=True)
     with open(path, "w") as file:
         file.write(text)
+
+
+def wait_until(is_true):
+    deadline = time.monotonic() + 300
+    while not is_true():
+        assert time.monotonic() < deadline
+        time.sleep(0.005)
+
+
+def make_icons(folder, count):
+    for at in range(count):
+        write(f"{folder}/d/{at}", f"icon{at}")
 
 
 class Project:
@@ -49,6 +65,20 @@ class Project:
 
 
 class Keepup(subprocess.Popen):
+    def send(self, **fields):
+        print(json.dumps(fields), file=self.stdin, flush=True)
+
+    def has_read_its_input(self):
+        unread = fcntl.ioctl(self.stdin, termios.FIONREAD, bytes(4))
+        return int.from_bytes(unread, sys.byteorder) == 0
+
+    def read_until(self, beginning):
+        """Returns the printed lines up to the next one that has this beginning."""
+        lines = []
+        while not lines or not lines[-1].startswith(beginning):
+            lines.append(next(self.stdout).strip())
+        return lines
+
     def finish(self):
         """Ends the input, and returns the exit code. Nothing may be on standard error."""
         _, errors = self.communicate()

@@ -1,0 +1,46 @@
+#!/usr/bin/env python3
+"""Gives the built program designs that keep it busy for seconds at a time. This takes minutes.
+
+Run it in an empty folder, with the program's full path in $PROGRAM. Name tests to run just those.
+"""
+import os
+import shutil
+import signal
+import sys
+import time
+
+sys.path.append(f"{os.path.dirname(__file__)}/../test")
+from driver import Project, make_icons, read, wait_until
+
+
+def edit_and_stop(keepup):
+    keepup.send(write={"d/0": "new"})
+    wait_until(keepup.has_read_its_input)
+    time.sleep(0.5)
+    keepup.terminate()
+    assert keepup.finish() == -signal.SIGTERM
+
+
+def test_stopping_keeps_the_edit():
+    project = Project("case", 32, ["cat d/0"])
+    keepup = project.start("--import", "icons", "--jobs", "32")
+    wait_until(lambda: os.path.exists("case/out/.keepup/work"))
+    edit_and_stop(keepup)
+    assert project.start().finish() == 0 and project.shown() == ["new"] * 32
+    assert not os.path.exists("case/out/.keepup/work")
+
+
+def test_stopping_leaves_the_right_page():
+    project = Project("case", 8, ["cat d/0"])
+    keepup = project.start("--import", "icons", "--jobs", "8")
+    keepup.read_until("settled")
+    edit_and_stop(keepup)
+    page = read("case/out/index.html")
+    assert "<h1>Revision 2</h1>" in page and "http-equiv" not in page
+    assert f"{project.shown().count('new')} of 8 previews are up to date. keepup has stopped." in page
+
+
+make_icons("icons", 20_000)
+for test in sys.argv[1:] or [name for name in globals() if name.startswith("test_")]:
+    globals()[test]()
+    shutil.rmtree("case")
