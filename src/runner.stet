@@ -113,6 +113,12 @@ pub fn Runner.is_all_well(self) -> Bool {
 fn Runner.is_settled(self) -> Bool { @schedule.is_settled() and not @chains.has_litter() }
 
 fn Runner.keep_up(edit self) {
+  // However it's stopped, what it has read is handled, and what it has handled is saved.
+  claim if succeeds {
+    (after Runner.wait returned _ { Runner.handle_input returned _ })
+      and after Runner.handle_input returned _ { Store.save returned _ }
+  }
+
   // Each round begins with a wait, so that a selection that's already in the pipe counts from the
   // first chain on.
   while @is_input_open or not @is_settled() {

@@ -1,6 +1,7 @@
 // These tests stop the real main by signals, on a simulated machine. test/stopping.py sends real
 // ones.
 import io
+import sim
 import sockets
 import system
 import tasks
@@ -135,5 +136,44 @@ test "a signal keeps an edit that takes ten seconds to save" with scenarios {
     expect process.wait_for_exit(1s) == 143 and process.stderr() == ""
     expect page_has("Revision 2</h1>\n<p>0 of 3 previews are up to date. keepup has stopped.")
     expect_warm_start_to_show("blue")
+  })
+}
+
+table Chore | folder: Text {
+  saving    | "out/.keepup/files"
+  copying   | "out/.keepup/work"
+  keeping   | "out/.keepup/kept"
+  showing   | "out/revisions"
+}
+
+type Minutes = Int where 0 <= it <= 60
+
+test "whatever holds keepup up, a signal keeps each line that it read, and the page is right" (
+  request: Request,
+  idle: Millis,
+  chore: Chore,
+  delay: Millis,
+  busy: Minutes,
+) with scenarios {
+  sim.set_max_delay(0ms)
+  with_keepup(false, process => {
+    process.type_text(writing("theme", "blue"))
+    pause(500us + 1ms * idle)
+
+    // keepup is waiting, so it reads these at once. The last one isn't a whole line.
+    _ = main_host().edit_disk(disk => disk.stall(chore.folder))
+    process.type_text(writing("theme", "green") + writing("b", "new") + `{"write":{"theme":"`)
+    pause(1us + 2ms * delay)
+    process.signal(request.signal)
+    pause(1m * busy)
+    _ = main_host().edit_disk(disk => disk.stall(none))
+
+    expect process.wait_for_exit(1s) == request.exit_code and process.stderr() == ""
+    current = pictures().count(picture => picture == picture_of("green"))
+    expect page_has(
+      "Revision 4</h1>\n<p>{current} of 3 previews are up to date. keepup has stopped."
+    )
+    expect not page_has("http-equiv")
+    expect_warm_start_to_show("green")
   })
 }
