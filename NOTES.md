@@ -25,7 +25,8 @@ None.
 14. A line that's refused refreshes nothing.
 15. A preview at a refresh's revision, or a later one, has nothing from a run that began before that
     refresh, even after a crash and a start with `--warm`.
-16. Stopping keepup by SIGINT, SIGTERM or SIGHUP spoils no picture, then or after `--warm`.
+16. Stopping keepup by SIGINT, SIGTERM or SIGHUP loses no edit that it has read, and spoils no
+    picture, then or after `--warm`.
 
 ## Other rules that a user would notice
 - A preview that an edit doesn't affect keeps its revision, and counts as up to date.
@@ -79,7 +80,9 @@ None.
 - A step fails with "lost its output" if it removes or replaces the file that its output is kept in.
 - A step that's canceled or too slow gets SIGTERM, and SIGKILL half a second later. Whatever a step
   leaves running is killed when it exits.
-- SIGINT, SIGTERM and SIGHUP stop the chains without showing errors, and keep the edits read so far.
+- After a signal, keepup shows no more results, even of chains that had just ended. It removes the
+  chains' copies for about two seconds, and the next start removes any that are left.
+- A signal before a start's own revision is saved may abandon the start, and its `--import` with it.
 - A result that was replaced in a run's last five seconds stays in revisions/ until a later run.
 - A preview that leaves the project is removed from the preview folder at the next start.
 - A folder that holds other files isn't used as the preview folder, and only one keepup can use it.

@@ -80,7 +80,7 @@ pub type Chains {
 }
 
 // How long a command has to clean up, between SIGTERM and SIGKILL.
-pub const grace = 500ms
+const grace = 500ms
 
 // The most that one step may print.
 const max_output_mib = 256
@@ -97,6 +97,9 @@ const spare_open_files = 10
 // How long one call of `sweep` goes on for.
 const sweep_time = 20ms
 
+// How long keepup goes on removing workspaces, once it has had a signal.
+const tidying_time = 2s
+
 // The mode that lets a folder's owner list it and change it.
 const owner_rights = 0o700
 
@@ -106,7 +109,7 @@ pub fn Chains.open(path: Path, options: Options, take kept_outputs: Kept) -> Cha
   commands = children.Children<Size>.new(0)
   folder = io.Folder.open_to_edit(path)
   chains = Chains { options, path, folder, commands, kept: kept_outputs }
-  chains.remove_or_warn("work")
+  chains.remove_all_workspaces()
   chains
 }
 
@@ -534,6 +537,17 @@ pub fn Chains.close(edit self) {
   @commands.stop_all()
   @running.clear()
   @runs.clear()
+  @remove_all_workspaces()
+}
+
+// A large design's take too long to keep a signal waiting for, so they're left for the next start.
+fn Chains.remove_all_workspaces(self) {
+  began = Clock.monotonic()
+  for name in @folder.list_names("work") catch _ { [] } {
+    if Clock.monotonic() - began > tidying_time and stopping.is_asked() { return }
+    @force_remove("work/{name}") catch _ {}  // It's tried again below.
+  }
+
   @remove_or_warn("work")
 }
 

@@ -132,10 +132,8 @@ fn run(arguments: Arguments) -> u8 {
 fn main() -> u8 {
   arguments = cli.read<Arguments>("keepup") catch e { return cli.report(e) }
 
-  // A signal cancels the work, which then needs long enough to stop its commands and to save.
-  grace = chains.grace + 5s
-  (exit_code, received) = sockets.until_signal(stopping.signals, grace, () => {
-    stopping.listen(grace, listener => with stopping.Requests = listener {
+  (exit_code, received) = sockets.until_signal(stopping.signals, stopping.grace, () => {
+    stopping.listen(listener => with stopping.Requests = listener {
       run(arguments) catch e { io.report(2, "keepup: {e}") }
     })
   })

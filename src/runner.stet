@@ -13,6 +13,7 @@ import ./schedule { Schedule }
 import ./store { Store }
 import ./design
 import ./page
+import ./stopping
 
 pub data Options { limits: schedule.Limits, nearly_done: pace.Percent }
 
@@ -83,9 +84,9 @@ pub fn Runner.run(edit self, take first_change: Edit) {
 
   _ = @store.revise(first_change)
   @announce(@every_preview())
-  @store.save()
 
   {
+    @store.save()
     @keep_up()
     @shut_down()
   } catch e {
@@ -96,7 +97,7 @@ pub fn Runner.run(edit self, take first_change: Edit) {
 
 // The chains go first, since that frees room on the disk for the page.
 fn Runner.shut_down(edit self) {
-  as_cleanup(() => {
+  tasks.uncanceled(forever, () => {
     @chains.close()
     @write_page(false)
     @gallery.remove_replaced_before(Clock.monotonic() - gallery.linger)
@@ -125,10 +126,10 @@ fn Runner.keep_up(edit self) {
     is_idle = @is_settled() and not @gallery.has_lingering()
     is_busy = @chains.has_endings() or @chains.has_litter()
     arrival = @wait(if is_idle { forever } else if is_busy { glance } else { tick })
-    if tasks.is_canceled() { return }
 
-    // A signal takes effect between rounds, so that the schedule and the gallery always agree.
+    // A round is played even after a signal, to save what was read. It then skips its long work.
     tasks.uncanceled(forever, () => @play_round(arrival))
+    if tasks.is_canceled() { return }
     if @news.is_empty() { continue }
     io.write_stdout(replace(edit @news, "")) catch io.Error { reason: :canceled, .. } { return }
   }
@@ -201,13 +202,19 @@ fn Runner.handle_input(edit self, input: Stdin.read) {
     :ok(chunk) => bytes = chunk
     :closed => @is_input_open = false
     :timed_out | :canceled => return
-    :failed(reason) => fail error.other("the edits can't be read: {reason}")
-    :malformed => fail error.other("the edits can't be read")
+    :failed(reason) => @give_up_reading(error.other("the edits can't be read: {reason}"))
+    :malformed => @give_up_reading(error.other("the edits can't be read"))
   }
 
   while @lines.next_from_buffer(edit bytes, not @is_input_open) {
     if not @lines.line().trim().is_empty() { @handle_line() }
   }
+}
+
+// A terminal that hangs up fails the read, which may be in the same round as its last lines.
+fn Runner.give_up_reading(edit self, take failure: error.Error) -> never {
+  @store.save()
+  fail failure
 }
 
 fn Runner.handle_line(edit self) {
@@ -308,7 +315,8 @@ fn Runner.cancel_wasteful_chains(edit self) {
 }
 
 fn Runner.start_chains(edit self) {
-  // It starts just the chains that the schedule picks, each once, until it picks no more.
+  // It starts just the chains that the schedule picks, each once, until it picks no more or keepup
+  // has had a signal.
   claim before Chains.start(_, at, preview, _) {
     last Schedule.start_next returned some(picked)
       and picked == at
@@ -317,17 +325,23 @@ fn Runner.start_chains(edit self) {
   }
 
   claim if succeeds {
-    last Schedule.start_next returned none
-      and Chains.start.calls.size + 1 == Schedule.start_next.calls.size
+    (last Schedule.start_next returned none
+        and Chains.start.calls.size + 1 == Schedule.start_next.calls.size)
+      or (stopping.is_asked returned true
+        and Chains.start.calls.size == Schedule.start_next.calls.size)
   }
 
-  while @schedule.start_next(Clock.monotonic()) is some(at) {
+  while not stopping.is_asked() and @schedule.start_next(Clock.monotonic()) is some(at) {
     @report("started {@previews[at].name()} {@schedule.latest}")
     if @chains.start(at, @previews[at], @store) is some(ended) { @finish(ended) }
   }
 }
 
 fn Runner.finish(edit self, ended: Ended) {
+  // A signal may be what ended the chain, so after one nothing more is shown.
+  claim before Runner.show(_, _, _) { stopping.is_asked returned false }
+
+  if stopping.is_asked() { return }
   if ended.ending is :succeeded(_) { @pace.record(ended.at, ended.chain.timings) }
   if @schedule.finish(ended.at, Clock.monotonic()) is some(revision) { @show(ended, revision) }
   @chains.remove_workspace(ended.chain)

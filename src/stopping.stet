@@ -5,6 +5,10 @@ import unix
 
 pub const signals: List<unix.SignalKind> = [:int, :term, :hup]
 
+// There's no limit on an edit's size, so there can be none on the time to save it after a signal.
+// Other long work has to ask `is_asked`, and give up.
+pub const grace = forever
+
 pub port Requests {
   poll() within forever -> sent | quiet
 }
@@ -28,7 +32,7 @@ pub Listener is Requests {
 
 // `sockets.receive_signals` wouldn't do, since it also catches a signal that was ignored at the
 // start, as SIGINT is after a script's &.
-pub fn listen(grace: Duration, work: fn(Listener) -> u8) -> u8 {
+pub fn listen(work: fn(Listener) -> u8) -> u8 {
   :held(level, _) = Signals.catch(signals, false, grace.ms()) else return work(Listener {})
   exit_code = work(Listener { level })
   _ = Signals.release(level, false)

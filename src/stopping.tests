@@ -1,7 +1,6 @@
 // These tests stop the real main by signals, on a simulated machine. test/stopping.py sends real
 // ones.
 import io
-import sim
 import sockets
 import system
 import tasks
@@ -90,27 +89,39 @@ table Request | signal: unix.SignalKind | exit_code: Int {
 
 type Millis = Int where 0 <= it <= 300
 
-// Holds keepup up for a while, as it saves an edit that no preview reads.
-fn keep_busy(process: HostProcess, time: Duration) {
-  _ = main_host().edit_disk(disk => disk.stall("out/.keepup/files"))
-  process.type_text(writing("notes", "busy"))
-  pause(time)
-  process.type_text(writing("notes", "done"))
-  _ = main_host().edit_disk(disk => disk.stall(none))
+fn stall(folder: Text?) { _ = main_host().edit_disk(disk => disk.stall(folder)) }
+
+// A call that was stalled goes on up to a second after the stall has ended.
+const time_to_resume = 1s
+
+// Has keepup take a second over this edit. It then reads its pipes for longer in the next round.
+fn write_slowly(process: HostProcess, theme: Str) {
+  stall("out/.keepup/files")
+  process.type_text(writing("theme", theme))
+  pause(100ms)
+  stall(none)
+  while not process.stdout().contains("revision 2") { pause(1ms) }
 }
 
 test "whenever keepup and then its steps are signaled, every picture is whole, now and later" (
   request: Request,
   is_obliging: Bool,
-  idle: Millis,
-  busy: Millis,
+  was_busy: Bool,
   delay: Millis,
 ) with scenarios {
   with_keepup(is_obliging, process => {
-    process.type_text(writing("theme", "blue"))
-    pause(20ms + 1ms * idle)
-    keep_busy(process, 1ms * busy)
-    pause(100us * delay)
+    if was_busy {
+      write_slowly(process, "blue")
+    } else {
+      process.type_text(writing("theme", "blue"))
+    }
+
+    for _ in 0..=delay / 10 {
+      pause(10ms)
+      process.type_text("\n")
+    }
+
+    pause(1ms * (delay % 10))
     process.signal(request.signal)
     for pid in Steps.pids() { process_with_pid(pid).signal(request.signal) }
 
@@ -127,13 +138,13 @@ fn page_has(text: Str) -> Bool { read_shown("index.html").contains(text) }
 
 test "a signal keeps an edit that takes ten seconds to save" with scenarios {
   with_keepup(false, process => {
-    _ = main_host().edit_disk(disk => disk.stall("out/.keepup/files"))
+    stall("out/.keepup/files")
     process.type_text(writing("theme", "blue"))
     pause(500ms)
     process.signal(:term)
     pause(10s)
-    _ = main_host().edit_disk(disk => disk.stall(none))
-    expect process.wait_for_exit(1s) == 143 and process.stderr() == ""
+    stall(none)
+    expect process.wait_for_exit(time_to_resume + 1s) == 143 and process.stderr() == ""
     expect page_has("Revision 2</h1>\n<p>0 of 3 previews are up to date. keepup has stopped.")
     expect_warm_start_to_show("blue")
   })
@@ -146,7 +157,16 @@ table Chore | folder: Text {
   showing   | "out/revisions"
 }
 
-type Minutes = Int where 0 <= it <= 60
+// The simulated disk never answers a listing that it has stalled for much longer than this.
+type Minutes = Int where 0 <= it <= 6
+
+fn lines_read() -> Int {
+  Stdin.read.calls.sum(call => if call.result is some(:ok(bytes)) {
+    bytes.count(byte => byte == '\n')
+  } else {
+    0
+  })
+}
 
 test "whatever holds keepup up, a signal keeps each line that it read, and the page is right" (
   request: Request,
@@ -155,25 +175,34 @@ test "whatever holds keepup up, a signal keeps each line that it read, and the p
   delay: Millis,
   busy: Minutes,
 ) with scenarios {
-  sim.set_max_delay(0ms)
   with_keepup(false, process => {
     process.type_text(writing("theme", "blue"))
-    pause(500us + 1ms * idle)
-
-    // keepup is waiting, so it reads these at once. The last one isn't a whole line.
-    _ = main_host().edit_disk(disk => disk.stall(chore.folder))
-    process.type_text(writing("theme", "green") + writing("b", "new") + `{"write":{"theme":"`)
-    pause(1us + 2ms * delay)
+    pause(1ms * idle)
+    stall(chore.folder)
+    process.type_text(writing("theme", "pink") + writing("theme", "green") + `{"write":{"theme":"`)
+    pause(2ms * delay)
     process.signal(request.signal)
     pause(1m * busy)
-    _ = main_host().edit_disk(disk => disk.stall(none))
+    stall(none)
+    expect process.wait_for_exit(time_to_resume + 1s) == request.exit_code
+      and process.stderr() == ""
 
-    expect process.wait_for_exit(1s) == request.exit_code and process.stderr() == ""
-    current = pictures().count(picture => picture == picture_of("green"))
-    expect page_has(
-      "Revision 4</h1>\n<p>{current} of 3 previews are up to date. keepup has stopped."
-    )
-    expect not page_has("http-equiv")
-    expect_warm_start_to_show("green")
+    lines = lines_read()
+    theme = ["red", "blue", "pink", "green"][lines]
+    current = pictures().count(picture => picture == picture_of(theme))
+    expect page_has("Revision {1 + lines}</h1>\n<p>{current} of 3 previews are up to date.")
+    expect page_has("keepup has stopped.") and not page_has("http-equiv")
+    expect_warm_start_to_show(theme)
+  })
+}
+
+test "a terminal that hangs up loses none of its last lines" with scenarios {
+  with_keepup(false, process => {
+    write_slowly(process, "pink")
+    Stdin.read.answer_next(:ok(writing("theme", "blue").into_bytes()))
+    Stdin.read.answer_next(:failed(:closed))
+    process.type_text("\n")
+    expect process.wait_for_exit(1s) == 2
+    expect_warm_start_to_show("blue")
   })
 }

@@ -8,6 +8,7 @@ import json
 import ./design { Design, Digest, Revision }
 import ./messages { Edit }
 import ./project { DesignPath, Preview }
+import ./stopping
 
 pub type Store {
   folder: io.Folder,
@@ -341,6 +342,7 @@ pub fn Store.copy_files(self, wanted: Map<DesignPath, Digest>, to: Str) {
 
   @folder.make_folders(to, durable: false)
   for entry in wanted.entry_list() {
+    if stopping.is_asked() { fail @folder.error(to, :canceled) }
     MapEntry { key: path, value: digest } = entry
     if path.cut_last('/') is (parent, some(_)) {
       @folder.make_folders("{to}/{parent}", durable: false)

@@ -1,6 +1,7 @@
 import system { Disks, FakeDisk }
 
-with Fs, Disk, Disks, FileInfo, FileControl = FakeDisk.new()
+with Fs, Disk, Disks, FileInfo, FileControl = FakeDisk.new(),
+  stopping.Requests = stopping.Listener {}
 
 const preview = Preview { screen: "apply", language: "en", size: "small", inputs: ["a", "theme"] }
 

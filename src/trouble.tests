@@ -244,6 +244,15 @@ test "with every kind of bad step at once, the limit holds and every preview kee
   jobs = each(1, 2, 3)
   with_session(jobs, (edit session) => {
     session.select("offer")
+
+    // Which steps the constant edits happen to cancel depends on the timing, so these make sure.
+    for mood in Mood.all {
+      session.watch_for(6s)
+      session.write(File.all.map(file => (file, mood)))
+      session.watch_for(200ms)
+      session.write(File.all.map(file => (file, Mood.fine)))
+    }
+
     for _ in 0..2 {
       before = copy session.seen
       for _ in 0..100 {
