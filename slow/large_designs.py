@@ -10,7 +10,7 @@ import sys
 import time
 
 sys.path.append(f"{os.path.dirname(__file__)}/../test")
-from driver import Project, make_icons, read, wait_until
+from driver import Project, make_icons, read, wait_until, write
 
 
 def edit_and_stop(keepup):
@@ -38,6 +38,33 @@ def test_stopping_leaves_the_right_page():
     page = read("case/out/index.html")
     assert "<h1>Revision 2</h1>" in page and "http-equiv" not in page
     assert f"{project.shown().count('new')} of 8 previews are up to date. keepup has stopped." in page
+
+
+PRINTING_STEP = "sleep .5; head -c 300000 /dev/zero"
+
+
+def expect_pictures(project, keepup):
+    exit_code = keepup.finish()
+    errors = [shown for shown in project.shown() if shown != "\0" * 300_000]
+    assert exit_code == 0 and not errors, errors
+
+
+def test_copying_times_no_step_out():
+    for count, size, jobs in [(5000, 1000, "4"), (5000, 1000, "8"), (10, 15 << 20, "8")]:
+        folder = f"case/{count}.{jobs}"
+        for at in range(count):
+            write(f"{folder}/design/d/{at}", str(at).ljust(size))
+        project = Project(folder, 16, [PRINTING_STEP])
+        expect_pictures(
+            project, project.start("--import", f"{folder}/design", "--timeout", "1s", "--jobs", jobs))
+
+
+def test_a_large_edit_times_no_step_out():
+    project = Project("case", 24, [PRINTING_STEP])
+    keepup = project.start("--timeout", "1s")
+    keepup.read_until("started")
+    keepup.send(write={"unread": "x" * (200 << 20)})
+    expect_pictures(project, keepup)
 
 
 make_icons("icons", 20_000)

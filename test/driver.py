@@ -3,6 +3,7 @@ import fcntl
 import glob
 import json
 import os
+import signal
 import subprocess
 import sys
 import termios
@@ -78,6 +79,11 @@ class Keepup(subprocess.Popen):
         while not lines or not lines[-1].startswith(beginning):
             lines.append(next(self.stdout).strip())
         return lines
+
+    def suspend(self, seconds):
+        self.send_signal(signal.SIGSTOP)
+        time.sleep(seconds)
+        self.send_signal(signal.SIGCONT)
 
     def finish(self):
         """Ends the input, and returns the exit code. Nothing may be on standard error."""
