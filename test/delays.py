@@ -1,5 +1,6 @@
 #!/usr/bin/env python3
 """Holds up the built program, $PROGRAM, while its steps run. slow/ has the large designs."""
+import itertools
 import threading
 import time
 
@@ -14,6 +15,21 @@ def test_suspending_times_no_step_out():
     keepup.suspend(2)
     assert keepup.finish() == 0, [shown[:40] for shown in project.shown()]
     assert project.shown() == ["\0" * 300_000] * 4
+
+
+def test_any_way_of_filling_a_pipe():
+    """A pipe holds less of some sizes of write. Each step is held up again once it's let go."""
+    cases = ""
+    for at, (size, stream) in enumerate(itertools.product([100, 2049, 4097, 200_000], [1, 2])):
+        fill = f"dd if=/dev/zero bs={size} count={200_000 // size} status=none >&{stream}"
+        cases += f"s{at}) {fill}; sleep .3; {fill};; "
+    project = Project("filled", 8, [f"sleep .2; case $PREVIEW_SCREEN in {cases} esac; sleep .1"])
+    keepup = project.start("--timeout", "2s", "--jobs", "8")
+    keepup.read_until("started")
+    for _ in range(3):
+        time.sleep(0.1)
+        keepup.suspend(2.5)
+    assert keepup.finish() == 0, [shown[:40] for shown in project.shown()]
 
 
 def test_a_hung_step_times_out_under_constant_edits():
@@ -41,3 +57,4 @@ def test_a_hung_step_times_out_under_constant_edits():
 
 test_a_hung_step_times_out_under_constant_edits()
 test_suspending_times_no_step_out()
+test_any_way_of_filling_a_pipe()

@@ -1,0 +1,121 @@
+// These tests hold up the real main while its steps run, on a simulated machine. test/delays.py and
+// slow/large_designs.py do that with real processes and files.
+import io
+import json { Json }
+import sim
+import system
+import tasks
+import server/scenarios { HostProcess, main_host, start_command }
+import ./main as keepup
+
+type Tenths = Int where 0 <= it <= 4
+
+table Amount | bytes: Size {
+  nothing    | 0
+  line       | 10
+  pipeful    | 64 << 10
+  picture    | 300_000
+}
+
+// A step works for a while, prints, and works again.
+data Tool { before: Tenths, amount: Amount, after: Tenths }
+
+Tool is Json
+
+data Step { name: Text, run: Text, reads: List<Text>? }
+
+Step is Json
+
+fn pause(time: Duration) { _ = tasks.sleep(time) }
+
+// A simulated pipe never fills, so this waits until keepup has saved each pipeful.
+fn print(bytes: Size) {
+  saved = io.list_names(system.any_path("..")).filter(name => name.ends_with(".output")).max()
+  output = io.open(system.any_path("../{saved else panic("it has an output")}"))
+  began = output.size()
+  for printed in 0..bytes by 64 << 10 {
+    while output.size() < began + printed { pause(1ms) }
+    io.write_stdout("x".repeat(min(bytes - printed, 64 << 10)))
+  }
+}
+
+fn run_step() -> u8 {
+  tool = json.decode<Tool>(Env.args()[1])
+  pause(100ms * tool.before)
+  print(tool.amount.bytes)
+  pause(100ms * tool.after)
+  0
+}
+
+fn Tool.step(self, reads: List<Text>?) -> Step {
+  Step { name: "draw", run: json.encode(self), reads }
+}
+
+// Starts keepup on one preview, and waits until its chain has started.
+fn with_keepup(steps: List<Step>, options: Str, scene: fn(HostProcess)) {
+  sim.set_max_delay(0ms)
+  project = `{"screens":["a"],"languages":["en"],"sizes":["s"],"reads":["theme"],"extension":"txt",`
+    + `"steps":`
+    + json.encode(steps)
+    + "}"
+  scenarios.run(
+    keepup.main,
+    autostart: false,
+    files: [("project.json", project)],
+    other_programs: _ => run_step() catch e { io.report(4, "{e}") },
+    () => {
+      process = start_command("project.json out {options}")
+      wait_for(process, "started")
+      scene(process)
+    },
+  )
+}
+
+fn wait_for(process: HostProcess, text: Str) {
+  while not process.stdout().contains(text) { pause(10ms) }
+}
+
+fn write(process: HostProcess, path: Str) {
+  process.type_text(`{"write":{"` + path + `":"` + "{Clock.now()}" + `"}}` + "\n")
+}
+
+fn read_shown(name: Str) -> Text {
+  main_host().run_function(() => {
+    io.read_text(system.any_path("out/a.en.s/{name}")) catch e { "{e}" }
+  })
+}
+
+type Pause = Int where 1 <= it <= 300
+type Length = Int where 1 <= it <= 3000
+
+// keepup is left alone for `after` ms. It's then suspended, or kept busy by a slow disk.
+data Delay { after: Pause, length: Length, is_suspended: Bool }
+type Delays = List<Delay> where it.size <= 4
+
+fn hold_up(process: HostProcess, delay: Delay) {
+  pause(1ms * delay.after)
+  if delay.is_suspended {
+    process.signal(:stop)
+    pause(1ms * delay.length)
+    process.signal(:cont)
+  } else {
+    _ = main_host().edit_disk(disk => disk.stall("out/.keepup/files"))
+    revisions = process.stdout().count("affects")
+    write(process, "notes")
+    pause(1ms * delay.length)
+    _ = main_host().edit_disk(disk => disk.stall(none))
+    while process.stdout().count("affects") == revisions { pause(10ms) }
+  }
+}
+
+test "however keepup is held up, a step that's within the time limit is built" (
+  tool: Tool,
+  delays: Delays,
+) with scenarios {
+  with_keepup([tool.step(none)], "--timeout 1s", process => {
+    for delay in delays { hold_up(process, delay) }
+    process.close_input()
+    expect process.wait_for_exit(1m) == 0
+    expect read_shown("preview.txt").size == tool.amount.bytes
+  })
+}
