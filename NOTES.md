@@ -27,6 +27,8 @@ None.
     refresh, even after a crash and a start with `--warm`.
 16. Stopping keepup by SIGINT, SIGTERM or SIGHUP loses no edit that it has read, and spoils no
     picture, then or after `--warm`.
+17. A step that's within my time limit isn't failed because keepup was busy, and one that hangs
+    still is.
 
 ## Other rules that a user would notice
 - A preview that an edit doesn't affect keeps its revision, and counts as up to date.
@@ -36,7 +38,7 @@ None.
   screenful of chains while another screen's preview waited past the stale limit, one such preview
   goes next. The count starts again whenever a chain starts while none is waiting like that.
 - Past the stale limit, a hung step keeps its job until `--timeout`, even if an edit mends it.
-- keepup waits while nobody reads its output. A step that's held up meanwhile may show a timeout.
+- keepup waits while nobody reads its output.
 - A changed tool needs a refresh, or a restart without `--warm`. Each is a new revision that
   rebuilds every preview. A chain that's running as a tool changes may use both versions.
 - A step that's running at a refresh still gives its output or its error to the chains that were
@@ -65,8 +67,10 @@ None.
   run's time instead, and a chain that's waiting for a run is as far into its step as that run is.
 - When a chain is canceled while others wait for its run, the run is stopped. Once its processes
   have gone, the chain that has waited longest starts it again, with a new `--timeout`.
-- The time that keepup spends copying, checking and discarding outputs for reuse doesn't count
-  toward a running step's `--timeout`, since the step may be held up meanwhile.
+- Time for which keepup was busy counts toward a step's `--timeout`, unless the step ended or printed
+  4 KiB meanwhile, which may have filled its pipe. A suspension counts as 0.1 s at most, if keepup
+  was waiting at the time.
+- A step that has ended by the time that keepup looks doesn't time out, however long it took.
 - `PREVIEW_PROJECT` is one of the variables that make work the same, so after the project file moves
   to another folder, `--warm` reuses nothing.
 - The disk has room for kept outputs while they take at most half of what would be free without

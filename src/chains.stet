@@ -7,11 +7,14 @@ import children
 import exec
 import file_details
 import io
+import net
 import system
+import tasks
 import ./design { Design, Digest }
 import ./kept { Kept }
 import ./pace { Timings }
 import ./project { DesignPath, Preview }
+import ./stopwatch { Stopwatch, Watch }
 import ./store { Store }
 import ./work { Work }
 import ./outputs
@@ -48,10 +51,11 @@ pub data Reuse { preview: Text, revision: design.Revision, step: Text }
 type Run {
   key: Digest?,
   capture: Capture,
-  deadline: MonotonicTime,
+  stopwatch: Stopwatch,
   // The other chains that need the same work, in the order that they came to it.
   waiters: List<Size> = [],
   is_canceled: Bool = false,
+  has_timed_out: Bool = false,
 }
 
 // What a running step has written. It comes through pipes and not straight into files, because many
@@ -74,6 +78,8 @@ pub type Chains {
   runs: Map<Size, Run> = Map(),
   commands: children.Children<Size>,
   kept: Kept,
+  // The last wait, until `advance` has counted it.
+  watch: Watch? = none,
   // What has happened, and hasn't been handed to the caller yet.
   endings: Deque<Ended> = Deque(),
   reuses: List<Reuse> = [],
@@ -87,6 +93,10 @@ const max_output_mib = 256
 
 // An error shows this much from the end of what the step wrote to standard error.
 const max_error_bytes = 16 << 10
+
+// A pipe that had less than this in it wasn't full. It holds 64 KiB, but only half of that if the
+// writes are of an awkward size, and an eighth of either once the user has a great many pipes.
+const min_pipeful = 4 << 10
 
 // A running step keeps its output open, two pipes, and three handles on its processes.
 const open_files_per_chain = 6
@@ -184,11 +194,8 @@ pub fn Chains.designs_in_use(self) -> List<Frozen<Design>> {
 fn Chains.proceed(edit self, at: Size, take chain: Chain, source: Store) {
   while @options.steps.get(chain.timings.size) is some(step) {
     reusable = Work.of(step, chain.preview, chain.design.value, @options.project_folder)
-    began = Clock.monotonic()
     key = @key_of(chain, reusable) else return @start_step(at, chain, reusable, none, source)
-    found = @kept.reuse(key, chain.output())
-    @excuse_delay(began)
-    if found is some(time) {
+    if @kept.reuse(key, chain.output()) is some(time) {
       @count_as_reused(edit chain, time)
     } else if @runner_of(key) is some(runner) {
       return @wait_for(runner, at, chain)
@@ -206,17 +213,6 @@ fn Chains.key_of(self, chain: Chain, reusable: Work?) -> Digest? {
   given = try reusable
   if chain.timings.is_empty() { return given.key(design.digest_of([])) }
   given.key(outputs.digest(@folder, chain.last_output()) catch io.Error(_) { return none })
-}
-
-// No pipe is read while an output is copied, checked or swept, which may hold up the running steps.
-// They get that time back, so that reuse can't make one of them time out.
-fn Chains.excuse_delay(edit self, since: MonotonicTime) {
-  now = Clock.monotonic()
-  for at, edit run in @runs {
-    if run.is_canceled or run.capture.failure is not none or run.deadline <= since { continue }
-    run.deadline += now - since
-    @commands.set_time_limit(at, run.deadline - now)
-  }
 }
 
 // A run that's being stopped counts too, so that its work doesn't start again beside it.
@@ -277,16 +273,14 @@ fn Chains.start_step(
 
   command = exec.any_program("sh", ["-c", @options.steps[chain.timings.size].run])
   started = exec.start(command, @start_options(chain, reusable))
-  if not @commands.add(at, started, @options.timeout, exec.StopOptions { grace }) {
+
+  // Its time limit is left to `count_time`, since the clock also runs while keepup holds it up.
+  if not @commands.add(at, started, forever, exec.StopOptions { grace }) {
     panic("a preview has only one command running")
   }
 
   chain.step_began = Clock.monotonic()
-  @runs[at] = Run {
-    key,
-    capture: Capture { output },
-    deadline: chain.step_began + @options.timeout,
-  }
+  @runs[at] = Run { key, capture: Capture { output }, stopwatch: Stopwatch.new(chain.step_began) }
 
   @running[at] = chain
 }
@@ -335,8 +329,28 @@ fn variables_of(given: Work) -> List<exec.Variable> {
   env
 }
 
-// Waits until a step writes or ends. Canceling this loses nothing.
-pub fn Chains.wait(edit self) { @commands.wait() }
+// Waits until a step writes, ends or runs out of time. Canceling this loses nothing, and the caller
+// does that after `pause` at the latest. `advance` has to be called before the next wait.
+pub fn Chains.wait(edit self, pause: Duration = forever) {
+  var limit = forever
+  for _, run in @runs {
+    if not run.is_stopping() { limit = min(limit, @options.timeout - run.stopwatch.own) }
+  }
+
+  began = Clock.monotonic()
+  tasks.limit_waits(limit, () => @commands.wait())
+  @watch = Watch { began, ended: Clock.monotonic(), pause: min(pause, limit) }
+}
+
+fn Run.is_stopping(self) -> Bool {
+  @is_canceled or @has_timed_out or @capture.failure is not none
+}
+
+// Says that a step would have timed out by now, if keepup hadn't held it up.
+pub fn Chains.has_overdue_step(self) -> Bool {
+  now = Clock.monotonic()
+  @runs.any((at, run) => not run.is_stopping() and now - @running[at].step_began > @options.timeout)
+}
 
 // Says that `advance` has an ending to return, which `wait` wouldn't wake up for.
 pub fn Chains.has_endings(self) -> Bool { not @endings.is_empty() }
@@ -350,18 +364,51 @@ pub fn Chains.advance(edit self, source: Store) -> Ended? {
     after children.Children.next returned _ { stopping.is_asked returned false }
   }
 
+  var exits = Map<Size, exec.ExitStatus>(), received = Map<Size, Int>()
   while @commands.next() is some(event) {
     match event {
-      :output(at, bytes) => if not @runs[at].capture.add_output(bytes, edit @kept) {
-        @commands.stop(at)
+      :output(at, bytes) => {
+        received.get_or_insert(at, 0) += bytes.size
+        if not @runs[at].capture.add_output(bytes, edit @kept) { @commands.stop(at) }
       }
-      :error(at, bytes) => @runs[at].capture.add_errors(bytes)
+      :error(at, bytes) => {
+        received.get_or_insert(at, 0) += bytes.size
+        @runs[at].capture.add_errors(bytes)
+      }
       :writable(_) => panic("nothing is sent to a step")
-      :exited(at, result) => if not stopping.is_asked() { @end_step(at, result.status, source) }
+      :exited(at, result) => exits[at] = result.status
     }
   }
 
+  if @watch.take() is some(watch) { @count_time(watch, received) }
+  for at, status in exits {
+    if not stopping.is_asked() { @end_step(at, status, source) }
+  }
+
   @endings.pop_front()
+}
+
+// Stops each step that has used up its time. `received` has how many bytes the wait got from each.
+fn Chains.count_time(edit self, watch: Watch, received: Map<Size, Int>) {
+  for at, edit run in @runs {
+    is_free = (received.get(at) else 0) < min_pipeful
+      and @commands.child(at) is some(child)
+      and (run.stopwatch.was_attended(watch) or has_no_news(child))
+    run.stopwatch.count(watch, is_free)
+    if run.stopwatch.own >= @options.timeout and not run.is_stopping() {
+      run.has_timed_out = true
+      @commands.stop(at)
+    }
+  }
+}
+
+// One wait doesn't hear from every step that has written or ended, if many have.
+fn has_no_news(child: exec.ChildId) -> Bool {
+  streams: [exec.Stream] = [:output, :error]
+  not Exec.has_ended(child)
+    and not streams.any(
+      stream => Exec.stream(child, stream) is some(pipe) and Net.peek(pipe) is :has_input
+    )
 }
 
 pub fn Chains.take_reuses(edit self) -> List<Reuse> { replace(edit @reuses, []) }
@@ -417,7 +464,7 @@ fn Chains.end_step(edit self, at: Size, status: exec.ExitStatus, source: Store) 
   for waiter in run.waiters { waiting.push((waiter, @take_chain(waiter))) }
 
   time = Clock.monotonic() - chain.step_began
-  if @problem(chain, status, run.capture) is some(problem) {
+  if @problem(chain, status, run) is some(problem) {
     ending = Ending.failed(@explain(chain, problem, run.capture.errors))
     @end(at, chain, ending)
 
@@ -432,12 +479,8 @@ fn Chains.end_step(edit self, at: Size, status: exec.ExitStatus, source: Store) 
   if @options.steps[chain.timings.size].reads is not none { @remove_or_warn(chain.step_folder()) }
 
   // All the copies are made before any next step starts, which could change the original.
-  if run.key is not none or not waiting.is_empty() {
-    began = Clock.monotonic()
-    for edit other in waiting { @hand_over(chain.output(), edit other.1, time) }
-    if run.key is some(key) { @kept.keep(key, chain.output(), time) }
-    @excuse_delay(began)
-  }
+  for edit other in waiting { @hand_over(chain.output(), edit other.1, time) }
+  if run.key is some(key) { @kept.keep(key, chain.output(), time) }
 
   // A step may have just exited by itself when its chain is canceled.
   if run.is_canceled {
@@ -465,8 +508,8 @@ fn Chains.end_stopped(edit self, at: Size, take chain: Chain) {
   @end(at, chain, :failed(@explain(chain, "was stopped", [])))
 }
 
-fn Chains.problem(self, chain: Chain, status: exec.ExitStatus, capture: Capture) -> Text? {
-  match capture.failure {
+fn Chains.problem(self, chain: Chain, status: exec.ExitStatus, run: Run) -> Text? {
+  match run.capture.failure {
     some(:too_long) => return "printed more than {max_output_mib} MiB"
     some(:lost(cause)) => return "lost its output: {cause}"
     none => {}
@@ -474,14 +517,14 @@ fn Chains.problem(self, chain: Chain, status: exec.ExitStatus, capture: Capture)
 
   match status {
     :exited(0) => {
-      @reclaim_output(chain, capture) catch cause { return "lost its output: {cause}" }
+      @reclaim_output(chain, run.capture) catch cause { return "lost its output: {cause}" }
       none
     }
     :exited(code) => "failed with exit code {code}"
     :killed(signal) => "was killed by signal {signal}"
-    :timed_out => "took longer than {@options.timeout}"
     :needs_terminal => "tried to use the terminal"
-    :canceled | :too_large => "was stopped"
+    :canceled if run.has_timed_out => "took longer than {@options.timeout}"
+    :canceled | :timed_out | :too_large => "was stopped"
     :not_runnable => "couldn't start, since sh can't be run"
     :failed(cause) => "couldn't start: {cause}"
   }
@@ -527,7 +570,6 @@ pub fn Chains.has_litter(self) -> Bool { @kept.has_litter() }
 pub fn Chains.sweep(edit self) {
   began = Clock.monotonic()
   while Clock.monotonic() - began < sweep_time and @kept.sweep_one() {}
-  @excuse_delay(began)
 }
 
 pub fn Chains.remove_workspace(self, chain: Chain) { @remove_or_warn("work/{chain.workspace()}") }

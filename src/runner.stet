@@ -173,7 +173,10 @@ fn Runner.read_pipes(edit self, take first: Arrival) -> List<Ended> {
     }
 
     @handle_input(arrival.input)
-    if arrival.is_quiet or Clock.monotonic() >= deadline { return endings }
+    if Clock.monotonic() >= deadline { return endings }
+
+    // A step that hangs and keeps filling its pipe only uses up its time while keepup is here.
+    if arrival.is_quiet and not @chains.has_overdue_step() { return endings }
     arrival = @wait(reading_time / 10)
   }
 }
@@ -184,7 +187,7 @@ data Arrival { input: Stdin.read, is_quiet: Bool }
 fn Runner.wait(edit self, pause: Duration) -> Arrival {
   is_input_open = @is_input_open
   (_, input, sleep) = tasks.race(
-    () => @chains.wait(),
+    () => @chains.wait(pause),
     () => if is_input_open { Stdin.read(64 << 10) } else { wait_until_canceled() },
     () => tasks.sleep(pause),
   )

@@ -32,10 +32,29 @@ def test_any_way_of_filling_a_pipe():
     assert keepup.finish() == 0, [shown[:40] for shown in project.shown()]
 
 
+def test_many_full_pipes():
+    """One wait only hears from some of them. They fill while keepup's refusals are left unread."""
+    project = Project("many", 100, ["sleep 1; head -c 300000 /dev/zero"])
+    keepup = project.start("--timeout", "3s", "--jobs", "100")
+    keepup.read_until("started")
+    time.sleep(0.2)
+    print("wrong\n" * 2000, file=keepup.stdin, flush=True)
+    time.sleep(4)
+    keepup.communicate()
+    assert project.shown() == ["\0" * 300_000] * 100, {shown[:40] for shown in project.shown()}
+
+
 def test_a_hung_step_times_out_under_constant_edits():
     """This counts the chains that start meanwhile, and not seconds, which depend on the machine."""
     make_icons("icons", 2000)
-    for at, hang in enumerate(["sleep 300", "while echo . >&2; do sleep .01; done", "yes >&2"]):
+    hangs = [
+        "sleep 300",
+        "exec sleep 300 >&- 2>&-",
+        "while echo . >&2; do sleep .01; done",
+        "while head -c 100000 /dev/zero >&2; do sleep .1; done",
+        "yes >&2",
+    ]
+    for at, hang in enumerate(hangs):
         project = Project(f"hung{at}", 8, [f"test $PREVIEW_SCREEN != s0 || {hang}"])
         keepup = project.start("--import", "icons", "--timeout", "1s", "--max-stale", "0s")
         has_failed = threading.Event()
@@ -58,3 +77,4 @@ def test_a_hung_step_times_out_under_constant_edits():
 test_a_hung_step_times_out_under_constant_edits()
 test_suspending_times_no_step_out()
 test_any_way_of_filling_a_pipe()
+test_many_full_pipes()

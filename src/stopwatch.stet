@@ -1,0 +1,35 @@
+// Measures a step's own time, without any for which keepup held it up. keepup only reads the pipes
+// while it waits for the steps. When it's busy or suspended, a step may fill one and have to wait,
+// or may end unnoticed.
+
+// One of keepup's waits for the steps, which was to take no longer than `pause`.
+pub data Watch { began: MonotonicTime, ended: MonotonicTime, pause: Duration }
+
+// Says that keepup must have been suspended, since a timer isn't that late.
+fn Watch.has_overrun(self) -> Bool { @ended - @began > @pause + 10ms }
+
+pub type Stopwatch {
+  // The step has surely had this long to itself.
+  pub readonly own: Duration = 0s,
+  counted_until: MonotonicTime,
+}
+
+pub fn Stopwatch.new(now: MonotonicTime) -> Stopwatch { Stopwatch { counted_until: now } }
+
+// Says that keepup has hardly been away since the last count.
+pub fn Stopwatch.was_attended(self, watch: Watch) -> Bool {
+  watch.began - @counted_until <= 1ms and not watch.has_overrun()
+}
+
+// `is_free` says that the step was still running after the wait, and had room in its pipes. It then
+// had the time between the waits too, so constant work can't keep a hung step from its limit.
+pub fn Stopwatch.count(edit self, watch: Watch, is_free: Bool) {
+  if is_free { @own += watch.began - @counted_until }
+  if not watch.has_overrun() {
+    @own += watch.ended - watch.began
+  } else if is_free {
+    @own += watch.pause  // The step may have been suspended too.
+  }
+
+  @counted_until = watch.ended
+}
