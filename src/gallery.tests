@@ -111,3 +111,94 @@ test "however often it restarts, a replaced result stays for five seconds, and n
     }
   }
 }
+
+// Does what `cp -rL` would, in place.
+fn follow_links() {
+  out = io.Folder.open_to_edit("out")
+  for entry in out.list().filter(entry => entry.stat.kind is :link) {
+    result = file_details.link_target_in(out, entry.name).utf8_lossy()
+    out.remove(entry.name)
+    out.make_folders(entry.name)
+    for file in out.list_names(result) { out.copy_file("{result}/{file}", "{entry.name}/{file}") }
+  }
+}
+
+fn is_link(name: Str) -> Bool { io.stat_no_follow("out/{name}")?.kind is some(:link) }
+
+table Name | text: Text {
+  a        | "a"
+  b        | "b"
+  c        | "c"
+}
+
+type Results = List<(Name, Bool)> where it.size <= 6
+
+// What befell the folder, besides being copied.
+type Mishap = nothing | unfinished_result | failed_start | failed_start_and_second_copy
+
+// Leaves a result with its link, just before that takes the preview's place.
+fn Gallery.leave_unfinished(self) {
+  path = @prepare("a", @newest() + 1)
+  @folder.save("{path}/preview.svg", "never shown")
+  file_details.make_symlink_below(@folder, new_link, path)
+}
+
+test "a copy with its links followed shows what the original would, even after a power cut" (
+  results: Results,
+  mishap: Mishap,
+  has_swaps: Bool,
+  changes: u8,
+  lost: u8,
+) {
+  names = Name.all.map(name => name.text)
+  var original = open(names)
+  for at, (name, has_failed) in results {
+    if has_failed {
+      original.show_error(name.text, at + 1, "no")
+    } else {
+      original.draw(name.text, at + 1)
+    }
+  }
+
+  if mishap is :unfinished_result { original.leave_unfinished() }
+  follow_links()
+  if mishap is :failed_start | :failed_start_and_second_copy {
+    io.remove_tree("out/revisions")
+    original.leave_unfinished()
+    if mishap is :failed_start_and_second_copy { follow_links() }
+  }
+
+  io.sync_tree("out")
+  Fs.supports_swaps = has_swaps
+  if has_swaps {
+    Fs.power_loss_after = Int(changes) % 60
+    _ = open(names) catch _ {}
+    Disk.restart(Int(lost))
+    for name, exhibit in original.exhibits {
+      expect io.read_text("out/{name}/revision") == "{exhibit.revision}\n"
+    }
+  }
+
+  var restored = open(names)
+  expect restored.exhibits == original.exhibits
+  for name, exhibit in original.exhibits {
+    expect is_link(name) and io.read_text("out/{name}/revision") == "{exhibit.revision}\n"
+    if exhibit.outcome is :built(file) {
+      expect io.read_text("out/{name}/{file}") == "picture {exhibit.revision}"
+    }
+  }
+
+  for name in names { restored.draw(name, results.size + 1) }
+  expect io.list_names("out") == ["a", "b", "c", "revisions"]
+}
+
+test "a copied preview that has left the project is removed, and no other folder is" {
+  var gallery = open(["a", "c"])
+  for name in ["a", "c"] { gallery.draw(name, 1) }
+  follow_links()
+  io.make_folders("out/mine")
+  for file in ["revision", "preview.svg"] { io.copy_file("out/a/{file}", "out/mine/{file}") }
+  _ = open()
+  expect io.list_names("out") == ["a", "mine", "revisions"] and not is_link("mine")
+  expect io.list_names("out/revisions") == ["a.1"]
+}
