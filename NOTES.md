@@ -4,7 +4,8 @@
 None.
 
 ## Rules that must always hold
-1. My preview is never replaced by an older revision, even after a crash or a restart.
+1. My preview is never replaced by an older revision, even after a crash or a restart, or in a
+   restored copy.
 2. My preview is built from one revision, and is labeled with that revision.
 3. However fast I edit, the same preview isn't canceled forever.
 4. Once I stop editing, every preview that I affected catches up or shows its error.
@@ -89,4 +90,7 @@ None.
 - A signal before a start's own revision is saved may abandon the start, and its `--import` with it.
 - A result that was replaced in a run's last five seconds stays in revisions/ until a later run.
 - A preview that leaves the project is removed from the preview folder at the next start.
+- In a copy, a folder is taken for a preview if it has a `revision` file, and its name is a preview's
+  in the project or in revisions/. Any other is left alone. On a disk that can't swap two names, a
+  crash just as it becomes a link leaves that preview missing until it's built again.
 - A folder that holds other files isn't used as the preview folder, and only one keepup can use it.

@@ -32,6 +32,7 @@ pub fn result_path(name: Str, revision: Revision) -> Text { "revisions/{name}.{r
 pub fn Gallery.open(take folder: io.Folder, names: Set<Text>) -> Gallery {
   folder.make_folders("revisions")
   var gallery = Gallery { folder }
+  gallery.restore_links(names)
   for entry in gallery.folder.list() {
     if entry.stat.kind is not :link { continue }
     revision = gallery.linked_revision(entry.name) else continue
@@ -46,6 +47,42 @@ pub fn Gallery.open(take folder: io.Folder, names: Set<Text>) -> Gallery {
   gallery.folder.sync()
   gallery.sort_out_results()
   gallery
+}
+
+// A copy that followed the links has a folder in place of each. That may be all that's left of the
+// result, since an earlier keepup removed the rest as it failed to start on such a copy.
+fn Gallery.restore_links(self, names: Set<Text>) {
+  with_results = Set.of(@folder.list_names("revisions").map(entry => Text(entry.cut_last('.').0)))
+  for entry in @folder.list() {
+    is_preview = names.has(entry.name) or with_results.has(entry.name)
+    if is_preview
+        and entry.stat.kind is :folder
+        and @copied_revision(entry.name) is some(revision) {
+      @restore_link(entry.name, result_path(entry.name, revision))
+    }
+  }
+}
+
+// Returns none for a folder that isn't a copy of a result.
+fn Gallery.copied_revision(self, name: Str) -> Revision? {
+  text = @folder.read("{name}/revision") catch io.Error { reason: :missing, .. } { return none }
+  Revision.of(try text.trim().parse_digits(10))
+}
+
+fn Gallery.restore_link(self, name: Str, path: Str) {
+  @folder.sync_tree(name)
+  @folder.remove_tree(path, durable: false)
+
+  // The link is made where the folder belongs, so that they can change places in one step.
+  @put_link(path, path)
+  if @folder.swap(name, path) { return }
+
+  // A signal mustn't leave the preview missing.
+  as_cleanup(() => {
+    @folder.remove(path, durable: false)
+    @folder.rename(name, path)
+    @put_link(name, path)
+  })
 }
 
 // Returns none for a link that isn't a preview's.
@@ -105,14 +142,18 @@ fn Gallery.publish(edit self, name: Str, take exhibit: Exhibit) {
   path = result_path(name, exhibit.revision)
   @folder.sync_tree(path)
   @folder.sync("revisions")
-  @folder.remove(new_link, durable: false)
-  file_details.make_symlink_below(@folder, new_link, path)
   previous = @exhibit(name).map(shown => result_path(name, shown.revision))
   if previous is some(replaced) { @mark_replaced(replaced) }
-  @folder.rename(new_link, name)
+  @put_link(name, path)
 
   if previous is some(replaced) { @replaced.push_back((replaced, Clock.monotonic())) }
   @exhibits[name] = exhibit
+}
+
+fn Gallery.put_link(self, at: Str, target: Str) {
+  @folder.remove_tree(new_link, durable: false)  // In a copy, one that was left over is a folder.
+  file_details.make_symlink_below(@folder, new_link, target)
+  @folder.rename(new_link, at)
 }
 
 // A result's modification time tells the next run when it was replaced.
