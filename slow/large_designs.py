@@ -67,6 +67,41 @@ def test_a_large_edit_times_no_step_out():
     expect_pictures(project, keepup)
 
 
+def count_cancels(keepup):
+    """Outdates four chains that are a quarter done at most."""
+    keepup.send(write={"t": "one"})
+    keepup.read_until("started")
+    time.sleep(0.1)
+    keepup.send(write={"t": "two"})
+    cancels = sum(line.startswith("canceled ") for line in keepup.read_until("settled"))
+    assert keepup.finish() == 0
+    return cancels
+
+
+def two_steps(first, second):
+    return Project("case", 4, [(f"sleep {first}; echo a", []), f"sleep {second}; cat - t"], ["t", "d"])
+
+
+def test_canceling_after_copying():
+    shutil.copytree("icons", "case/design")
+    write("case/design/t", "t")
+    keepup = two_steps(0.05, 0.5).start("--import", "case/design", "--max-stale", "1h")
+    keepup.read_until("settled")
+    keepup.send(remove=["d"])
+    keepup.read_until("settled")
+    assert count_cancels(keepup) == 4
+
+
+def test_canceling_after_a_suspension():
+    write("case/design/t", "t")
+    keepup = two_steps(0.2, 1).start("--import", "case/design", "--max-stale", "1h")
+    keepup.read_until("started")
+    time.sleep(0.1)
+    keepup.suspend(10)
+    keepup.read_until("settled")
+    assert count_cancels(keepup) == 4
+
+
 make_icons("icons", 20_000)
 for test in sys.argv[1:] or [name for name in globals() if name.startswith("test_")]:
     globals()[test]()

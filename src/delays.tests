@@ -30,11 +30,11 @@ fn pause(time: Duration) { _ = tasks.sleep(time) }
 
 // A simulated pipe never fills, so this waits until keepup has saved each pipeful.
 fn print(bytes: Size) {
-  saved = io.list_names(system.any_path("..")).filter(name => name.ends_with(".output")).max()
-  output = io.open(system.any_path("../{saved else panic("it has an output")}"))
-  began = output.size()
+  workspace = system.any_path(if Env.get("PREVIEW_REVISION") is none { "../.." } else { ".." })
+  latest = io.list_names(workspace).filter(name => name.ends_with(".output")).max()
+  output = io.open("{workspace}/{latest else panic("it has an output")}")
   for printed in 0..bytes by 64 << 10 {
-    while output.size() < began + printed { pause(1ms) }
+    while output.size() < printed { pause(1ms) }
     io.write_stdout("x".repeat(min(bytes - printed, 64 << 10)))
   }
 }
@@ -117,5 +117,27 @@ test "however keepup is held up, a step that's within the time limit is built" (
     process.close_input()
     expect process.wait_for_exit(1m) == 0
     expect read_shown("preview.txt").size == tool.amount.bytes
+  })
+}
+
+fn taking(time: Tenths) -> Tool { Tool { before: time, amount: :line, after: 0 } }
+
+// Starts a chain, outdates it after this long, and says whether it was canceled.
+fn is_canceled_after(process: HostProcess, time: Duration) -> Bool {
+  before = process.stdout().size
+  write(process, "theme")
+  pause(time)
+  write(process, "theme")
+  pause(5s)
+  process.stdout()[before..].contains("canceled")
+}
+
+test "a reused step that keepup was suspended in doesn't make later chains look nearly done"
+    with scenarios {
+  with_keepup([taking(2).step([]), taking(4).step(none)], "--max-stale 1h", process => {
+    hold_up(process, Delay { after: 100, length: 3000, is_suspended: true })
+    wait_for(process, "settled")
+    expect is_canceled_after(process, 100ms)
+    expect not is_canceled_after(process, 350ms)
   })
 }
