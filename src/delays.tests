@@ -10,11 +10,14 @@ import ./main as keepup
 
 type Tenths = Int where 0 <= it <= 4
 
+// This is the least that a real pipe holds.
+const pipe_size = 4 << 10
+
 table Amount | bytes: Size {
   nothing    | 0
   line       | 10
-  pipeful    | 64 << 10
-  picture    | 300_000
+  pipeful    | pipe_size
+  picture    | 20_000
 }
 
 // A step works for a while, prints, and works again.
@@ -33,9 +36,9 @@ fn print(bytes: Size) {
   workspace = system.any_path(if Env.get("PREVIEW_REVISION") is none { "../.." } else { ".." })
   latest = io.list_names(workspace).filter(name => name.ends_with(".output")).max()
   output = io.open("{workspace}/{latest else panic("it has an output")}")
-  for printed in 0..bytes by 64 << 10 {
+  for printed in 0..bytes by pipe_size {
     while output.size() < printed { pause(1ms) }
-    io.write_stdout("x".repeat(min(bytes - printed, 64 << 10)))
+    io.write_stdout("x".repeat(min(bytes - printed, pipe_size)))
   }
 }
 
@@ -139,5 +142,75 @@ test "a reused step that keepup was suspended in doesn't make later chains look 
     wait_for(process, "settled")
     expect is_canceled_after(process, 100ms)
     expect not is_canceled_after(process, 350ms)
+  })
+}
+
+// What an edit of the theme does to a step.
+type Fate = runs | runs_though_reusable | is_reused
+
+fn Fate.reads(self) -> List<Text>? {
+  match self {
+    :runs => none
+    :runs_though_reusable => some(["theme"])
+    :is_reused => some([])
+  }
+}
+
+// A plain model of how much of a chain's work is done after this long, and how much there is.
+fn progress(steps: [(Tool, Fate)], time: Duration) -> (Duration, Duration) {
+  var done = 0s, whole = 0s, left = time
+  for (tool, fate) in steps {
+    work = 100ms * (tool.before + tool.after)
+    whole += work
+    if left < 0s { continue }
+    done += if fate is :is_reused { work } else { min(work, left) }
+    if fate is not :is_reused { left -= work }
+  }
+
+  (done, whole)
+}
+
+type Millis = Int where 20 <= it <= 1200
+
+test "whatever held keepup up, a later chain is only let finish if it really is nearly done" (
+  steps: [(Tool, Fate); 2],
+  delays: Delays,
+  is_restarted: Bool,
+  ms: Millis,
+) with scenarios {
+  with_keepup(steps.map(((tool, fate)) => tool.step(fate.reads())), "--max-stale 1h", first => {
+    // README.md says that a suspension of about 0.1 s or less may go unnoticed.
+    for delay in delays {
+      hold_up(first, Delay { ..delay, length: max(delay.length, 120) })
+    }
+
+    wait_for(first, "settled")
+    var process = first
+    if is_restarted {
+      first.close_input()
+      expect first.wait_for_exit(1s) == 0
+      process = start_command("project.json out --max-stale 1h --warm")
+      wait_for(process, "settled")
+    }
+
+    // The model leaves out the few milliseconds that it takes to print and to start a step.
+    is_canceled = is_canceled_after(process, 1ms * ms)
+    (most_done, whole) = progress(steps, 1ms * ms + 20ms)
+    (least_done, _) = progress(steps, 1ms * ms - 20ms)
+    if (most_done + 20ms) * 4 < whole * 3 { expect is_canceled }
+    if delays.is_empty() and (least_done - 20ms) * 4 > whole * 3 { expect not is_canceled }
+  })
+}
+
+test "the time that a step waits for keepup doesn't make its own chain look nearly done"
+    with scenarios {
+  tool = Tool { before: 1, amount: :picture, after: 4 }
+  with_keepup([tool.step(none)], "--max-stale 1h", process => {
+    wait_for(process, "settled")
+    write(process, "theme")
+    hold_up(process, Delay { after: 50, length: 500, is_suspended: true })
+    write(process, "theme")
+    pause(100ms)
+    expect process.stdout().contains("canceled a.en.s 2")
   })
 }
