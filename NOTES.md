@@ -30,6 +30,7 @@ None.
     picture, then or after `--warm`.
 17. A step that's within my time limit isn't failed because keepup was busy, and one that hangs
     still is.
+18. keepup's own delays never make a chain look nearly done.
 
 ## Other rules that a user would notice
 - A preview that an edit doesn't affect keeps its revision, and counts as up to date.
@@ -66,6 +67,9 @@ None.
   last success of any preview. Until this run has had one, no chain is nearly done. Nor is one whose
   step is late by more than a whole chain's time. A step that this chain reused goes by its real
   run's time instead, and a chain that's waiting for a run is as far into its step as that run is.
+  That's the time which counts toward the run's `--timeout`.
+- An output that an earlier version of keepup kept is still reused. Its time may include keepup's
+  delays, so it counts as anything from 0 up to that.
 - When a chain is canceled while others wait for its run, the run is stopped. Once its processes
   have gone, the chain that has waited longest starts it again, with a new `--timeout`.
 - Time for which keepup was busy counts toward a step's `--timeout`, unless the step ended or printed

@@ -14,7 +14,7 @@ import ./design { Design, Digest }
 import ./kept { Kept }
 import ./pace { Timings }
 import ./project { DesignPath, Preview }
-import ./stopwatch { Stopwatch, Watch }
+import ./stopwatch { Stopwatch, Timing, Watch }
 import ./store { Store }
 import ./work { Work }
 import ./outputs
@@ -31,12 +31,11 @@ pub data Chain {
   preview: Preview,
   // The files that the preview reads, as they were when the chain started.
   design: Frozen<Design>,
-  step_began: MonotonicTime,
   // This has an entry for each step that has finished, so its size is the running step's position.
   // A reused step has the time of its real run.
   timings: Timings = [],
   // Just the reused steps' entries, by position.
-  reused: Map<Size, Duration> = Map(),
+  reused: Map<Size, Timing> = Map(),
 }
 
 // `output` is a path below the store's folder.
@@ -169,7 +168,7 @@ pub fn Chains.start(edit self, at: Size, preview: Preview, source: Store) -> End
   claim never uses programs except [Chains.proceed]
 
   given = Frozen.of(source.design_for(preview))
-  var chain = Chain { preview, design: given, step_began: Clock.monotonic() }
+  var chain = Chain { preview, design: given }
   {
     if @options.steps.any(step => step.reads is none) {
       source.copy_files(chain.design.files, chain.design_folder())
@@ -227,12 +226,11 @@ fn Chains.runner_of(self, key: Digest) -> Size? {
 }
 
 fn Chains.wait_for(edit self, runner: Size, at: Size, take chain: Chain) {
-  chain.step_began = @running[runner].step_began
   @running[at] = chain
   @runs[runner].waiters.push(at)
 }
 
-fn Chains.count_as_reused(edit self, edit chain: Chain, time: Duration) {
+fn Chains.count_as_reused(edit self, edit chain: Chain, time: Timing) {
   step = @options.steps[chain.timings.size].name
   @reuses.push(Reuse { preview: chain.preview.name(), revision: chain.design.revision, step })
   chain.reused[chain.timings.size] = time
@@ -272,6 +270,7 @@ fn Chains.start_step(
   }
 
   command = exec.any_program("sh", ["-c", @options.steps[chain.timings.size].run])
+  began = Clock.monotonic()
   started = exec.start(command, @start_options(chain, reusable))
 
   // Its time limit is left to `count_time`, since the clock also runs while keepup holds it up.
@@ -279,9 +278,8 @@ fn Chains.start_step(
     panic("a preview has only one command running")
   }
 
-  chain.step_began = Clock.monotonic()
-  @runs[at] = Run { key, capture: Capture { output }, stopwatch: Stopwatch.new(chain.step_began) }
-
+  timer = Stopwatch.new(began, Clock.monotonic())
+  @runs[at] = Run { key, capture: Capture { output }, stopwatch: timer }
   @running[at] = chain
 }
 
@@ -348,8 +346,17 @@ fn Run.is_stopping(self) -> Bool {
 
 // Says that a step would have timed out by now, if keepup hadn't held it up.
 pub fn Chains.has_overdue_step(self) -> Bool {
-  now = Clock.monotonic()
-  @runs.any((at, run) => not run.is_stopping() and now - @running[at].step_began > @options.timeout)
+  @runs.any((_, run) => not run.is_stopping() and run.stopwatch.timing().most > @options.timeout)
+}
+
+// How long the run that a chain has, or waits for, had had to itself by the last wait.
+pub fn Chains.time_in_step(self, at: Size) -> Duration {
+  if @runs.get(at) is some(run) { return run.stopwatch.own }
+  for _, run in @runs {
+    if run.waiters.has(at) { return run.stopwatch.own }
+  }
+
+  panic("a running chain has a run, or waits for one")
 }
 
 // Says that `advance` has an ending to return, which `wait` wouldn't wake up for.
@@ -463,7 +470,7 @@ fn Chains.end_step(edit self, at: Size, status: exec.ExitStatus, source: Store) 
   var chain = @take_chain(at), waiting = List<(Size, Chain)>()
   for waiter in run.waiters { waiting.push((waiter, @take_chain(waiter))) }
 
-  time = Clock.monotonic() - chain.step_began
+  time = run.stopwatch.timing()
   if @problem(chain, status, run) is some(problem) {
     ending = Ending.failed(@explain(chain, problem, run.capture.errors))
     @end(at, chain, ending)
@@ -499,7 +506,7 @@ fn Chains.take_chain(edit self, at: Size) -> Chain {
 
 // This doesn't go through the kept outputs, since the output may be too large to keep. If the copy
 // fails, the chain stays at its step, and gets the output as it would have without waiting.
-fn Chains.hand_over(edit self, output: Str, edit chain: Chain, time: Duration) {
+fn Chains.hand_over(edit self, output: Str, edit chain: Chain, time: Timing) {
   outputs.duplicate(@folder, output, chain.output()) catch io.Error(_) { return }
   @count_as_reused(edit chain, time)
 }

@@ -22,6 +22,8 @@ with Fs, Disk, Disks, FileInfo, FileControl = FakeDisk.new(),
 
 const preview = Preview { screen: "apply", language: "de", size: "small", inputs: ["a"] }
 
+const one_second = Timing { least: 1s, most: 1s }
+
 // Each step's name is also its command.
 fn chains_of(names: [project.Name]) -> Chains {
   kept_outputs = Kept.open(io.Folder.open_or_create("state"), 1, is_warm: false)
@@ -51,7 +53,7 @@ test "the steps run in turn, and are timed" {
   expect chains.start(4, preview, store_with(["a"])) is none
   ended = chains.run_to_end()
   expect Exec.calls == [["sh", "-c", "wording"], ["sh", "-c", "drawing"]]
-  expect ended.at == 4 and ended.chain.timings == [1s, 1s]
+  expect ended.at == 4 and ended.chain.timings == List.filled(2, one_second)
   expect ended.ending == :succeeded("work/apply.de.small.7/1.output")
   expect io.read_text("state/work/apply.de.small.7/1.output") == "picture"
   chains.remove_workspace(ended.chain)
@@ -106,7 +108,7 @@ test "an output may take half of the room on the disk, and no more" {
 test "discarded outputs that haven't been removed yet give their room to a step" {
   var chains = chains_of(["large"])
   chains.folder.save("printed", "x".repeat(300_000))
-  chains.kept.keep(design.digest_of("old"), "printed", 1s)
+  chains.kept.keep(design.digest_of("old"), "printed", one_second)
   chains.refresh()
   expect chains.start(0, preview, store_with([])) is none
   Fs.free_bytes = 100_000

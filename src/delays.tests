@@ -57,9 +57,12 @@ fn Tool.step(self, reads: List<Text>?) -> Step {
 // Starts keepup on one preview, and waits until its chain has started.
 fn with_keepup(steps: List<Step>, options: Str, scene: fn(HostProcess)) {
   sim.set_max_delay(0ms)
+
+  // With one name, two steps could be the same work.
+  named = List.filled_by(steps.size, at => Step { ..steps[at], name: "step{at}" })
   project = `{"screens":["a"],"languages":["en"],"sizes":["s"],"reads":["theme"],"extension":"txt",`
     + `"steps":`
-    + json.encode(steps)
+    + json.encode(named)
     + "}"
   scenarios.run(
     keepup.main,
@@ -129,6 +132,7 @@ fn taking(time: Tenths) -> Tool { Tool { before: time, amount: :line, after: 0 }
 fn is_canceled_after(process: HostProcess, time: Duration) -> Bool {
   before = process.stdout().size
   write(process, "theme")
+  while not process.stdout()[before..].contains("started") { pause(1ms) }
   pause(time)
   write(process, "theme")
   pause(5s)

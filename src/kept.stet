@@ -2,16 +2,17 @@
 // that a later run needs to know is in a file's name. Nothing is synced, since a file that a power
 // cut has damaged no longer matches its digest.
 //
-//   kept/KEY.DIGEST.MICROSECONDS.LAST_USE   what a successful run printed
-//   discarded/                              outputs that are never used again, until they're removed
+//   kept/KEY.DIGEST.LEAST-MOST.LAST_USE   what a successful run printed, and its time in microseconds
+//   discarded/                            outputs that are never used again, until they're removed
 import io
 import sorted { SortedMap }
 import system
 import ./design { Digest }
+import ./stopwatch { Timing }
 import ./outputs
 
 // `time` is how long its run took, and `last_use` is higher for one that was made or reused later.
-data Output { size: Size, time: Duration, digest: Digest, last_use: Int }
+data Output { size: Size, time: Timing, digest: Digest, last_use: Int }
 
 pub type Kept {
   folder: io.Folder,
@@ -32,15 +33,22 @@ pub type Mib = Int where it >= 0
 
 fn Output.cost(self) -> Int { max(@size, 4 << 10) }
 
-fn Output.name(self, key: Digest) -> Text { "{key}.{@digest}.{@time.micros()}.{@last_use}" }
+// A least time of 0 is left out. An earlier keepup only gave the most, which had its own delays in
+// it.
+fn Output.name(self, key: Digest) -> Text {
+  least = if @time.least.micros() == 0 { "" } else { "{@time.least.micros()}-" }
+  "{key}.{@digest}.{least}{@time.most.micros()}.{@last_use}"
+}
+
 fn Output.path(self, key: Digest) -> Text { "kept/{@name(key)}" }
 
 // Returns none for anything that isn't a kept output.
 fn read_entry(entry: io.Entry) -> (Digest, Output)? {
   [key, digest, micros, last_use] = entry.name.split('.').list() else return none
+  (least, most) = if micros.cut('-') is (low, some(high)) { (low, high) } else { ("0", micros) }
   output = Output {
     size: try Size.of(entry.stat.size),
-    time: 1us * try micros.parse_digits(10),
+    time: Timing { least: 1us * try least.parse_digits(10), most: 1us * try most.parse_digits(10) },
     digest: try Digest.of(digest),
     last_use: try Size.of(try last_use.parse_digits(10)),
   }
@@ -116,11 +124,11 @@ fn Kept.take_over(edit self) {
 }
 
 // Keeps a copy of a run's output, if there's room. A chain can do without, so this never fails.
-pub fn Kept.keep(edit self, key: Digest, path: Str, time: Duration) {
+pub fn Kept.keep(edit self, key: Digest, path: Str, time: Timing) {
   @try_to_keep(key, path, time) catch io.Error(_) {}
 }
 
-fn Kept.try_to_keep(edit self, key: Digest, path: Str, time: Duration) {
+fn Kept.try_to_keep(edit self, key: Digest, path: Str, time: Timing) {
   size = @folder.open(path).size()
   if size > @room() { return }
   output = Output { size, time, digest: outputs.digest(@folder, path), last_use: @next_use }
@@ -162,7 +170,7 @@ fn Kept.add(edit self, key: Digest, output: Output) {
 
 // Copies the output of this work to `path`, and returns how long its run took. Returns none, and
 // leaves nothing there, unless the copy is just what the run printed.
-pub fn Kept.reuse(edit self, key: Digest, path: Str) -> Duration? {
+pub fn Kept.reuse(edit self, key: Digest, path: Str) -> Timing? {
   claim if result is some(time) {
     (old @by_key).get(key) is some(output)
       and time == output.time

@@ -9,10 +9,12 @@ fn open(limit: Mib = 1, is_warm: Bool = true) -> Kept {
 
 fn key_of(name: Str) -> Digest { design.digest_of(name) }
 
+fn timing_of(size: Size) -> Timing { Timing { least: 1ms * size, most: 2ms * size } }
+
 // An output is its one-letter name, repeated.
 fn Kept.make(edit self, name: Str, size: Size) {
   @folder.save("printed", name.repeat(size), durable: false)
-  @keep(key_of(name), "printed", 1ms * size)
+  @keep(key_of(name), "printed", timing_of(size))
   @folder.remove("printed", durable: false)
 }
 
@@ -23,7 +25,7 @@ fn Kept.fetch(edit self, name: Str) -> Size? {
   if time is none { return none }
   text = @folder.read_text("taken")
   @folder.remove("taken", durable: false)
-  expect text == name.repeat(text.size) and time == 1ms * text.size
+  expect text == name.repeat(text.size) and time == timing_of(text.size)
   text.size
 }
 
@@ -84,7 +86,7 @@ test "whichever change to the disk fails, what's kept is whole and within the li
   for name in ["a", "b"] { kept.make(name, 400_000) }
   io.save("state/next", "c".repeat(400_000))
   Fs.failing_changes = [each(0..12)]
-  kept.keep(key_of("c"), "next", 400s)
+  kept.keep(key_of("c"), "next", timing_of(400_000))
   Fs.failing_changes = []
   expect kept_bytes() <= 1 << 20 and kept.fetch("b") == 400_000
   expect kept.fetch("c") is none | some(400_000)
@@ -114,6 +116,14 @@ test "a warm start removes what isn't a kept output, or would be a second one fo
 
   kept = open()
   expect kept_files().size == kept.by_key.size == kept.by_use.size and kept.fetch("a") == 2
+}
+
+test "an earlier keepup's output is reused, and its run took at most the time that it gives" {
+  Fs.files["state/kept/{key_of("a")}.{design.digest_of("aa")}.2300000.7"] = copy "aa".bytes
+  for _ in 0..2 {
+    var kept = open()
+    expect kept.reuse(key_of("a"), "taken") == Timing { least: 0s, most: 2300ms }
+  }
 }
 
 test "a power cut during a plain start or a discard leaves all of the kept outputs or none" {

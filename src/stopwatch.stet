@@ -2,6 +2,9 @@
 // while it waits for the steps. When it's busy or suspended, a step may fill one and have to wait,
 // or may end unnoticed.
 
+// How long a step took by itself. The two are far apart if keepup was away as it printed or ended.
+pub data Timing { least: Duration, most: Duration }
+
 // One of keepup's waits for the steps, which was to take no longer than `pause`.
 pub data Watch { began: MonotonicTime, ended: MonotonicTime, pause: Duration }
 
@@ -11,10 +14,16 @@ fn Watch.has_overrun(self) -> Bool { @ended - @began > @pause + 10ms }
 pub type Stopwatch {
   // The step has surely had this long to itself.
   pub readonly own: Duration = 0s,
+  began: MonotonicTime,
   counted_until: MonotonicTime,
 }
 
-pub fn Stopwatch.new(now: MonotonicTime) -> Stopwatch { Stopwatch { counted_until: now } }
+// The step started at some time from `began` to `now`.
+pub fn Stopwatch.new(began: MonotonicTime, now: MonotonicTime) -> Stopwatch {
+  Stopwatch { began, counted_until: now }
+}
+
+pub fn Stopwatch.timing(self) -> Timing { Timing { least: @own, most: @counted_until - @began } }
 
 // Says that keepup has hardly been away since the last count.
 pub fn Stopwatch.was_attended(self, watch: Watch) -> Bool {
