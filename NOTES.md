@@ -30,7 +30,6 @@ None.
     picture, then or after `--warm`.
 17. A step that's within my time limit isn't failed because keepup was busy, and one that hangs
     still is.
-18. keepup's own delays never make a chain look nearly done.
 
 ## Other rules that a user would notice
 - A preview that an edit doesn't affect keeps its revision, and counts as up to date.
@@ -53,9 +52,8 @@ None.
 - A saved design in which a path is both a file and a folder still opens, and takes other edits.
   A preview shows an error if one of its steps would be given both, and a line that writes either
   is refused while the other stays. Removing the upper path takes both.
-- `--import` discards earlier edits that the imported folder doesn't have. It skips hidden files,
-  keeps no permissions, and refuses links and special files. Neither that folder nor the preview
-  folder may be inside the other.
+- `--import` skips hidden files, keeps no permissions, and refuses links and special files. Neither
+  that folder nor the preview folder may be inside the other.
 - If the saved copy of a file is damaged or missing, a preview shows an error if it has to run a
   step that's given that file. `--import` mends it, and so does writing it again and restarting.
 - A line that's refused makes no revision, selects nothing, and is reported on standard error.
@@ -72,9 +70,9 @@ None.
   delays, so it counts as anything from 0 up to that.
 - When a chain is canceled while others wait for its run, the run is stopped. Once its processes
   have gone, the chain that has waited longest starts it again, with a new `--timeout`.
-- Time for which keepup was busy counts toward a step's `--timeout`, unless the step ended or printed
-  4 KiB meanwhile, which may have filled its pipe. A suspension counts as 0.1 s at most, if keepup
-  was waiting at the time.
+- Time for which keepup was busy counts toward a step's `--timeout`, unless the step ended meanwhile
+  or may have filled a pipe, as 4 KiB can. A suspension counts as 0.1 s at most, if keepup was
+  waiting at the time.
 - A step that has ended by the time that keepup looks doesn't time out, however long it took.
 - `PREVIEW_PROJECT` is one of the variables that make work the same, so after the project file moves
   to another folder, `--warm` reuses nothing.
@@ -94,7 +92,7 @@ None.
 - A signal before a start's own revision is saved may abandon the start, and its `--import` with it.
 - A result that was replaced in a run's last five seconds stays in revisions/ until a later run.
 - A preview that leaves the project is removed from the preview folder at the next start.
-- In a copy, a folder is taken for a preview if it has a `revision` file, and its name is a preview's
-  in the project or in revisions/. Any other is left alone. On a disk that can't swap two names, a
+- In a copy, a folder is taken for a preview if it has a `revision` file, and has the name of one in
+  the project or in revisions/. Any other is left alone. On a disk that can't swap two names, a
   crash just as it becomes a link leaves that preview missing until it's built again.
 - A folder that holds other files isn't used as the preview folder, and only one keepup can use it.

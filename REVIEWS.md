@@ -1,4 +1,6 @@
 # Reviews
+The bugs below have been fixed, as have the timeouts after a suspension and the copied preview
+folder. The owner has settled the other points as the program works.
 
 ## 2027-01-08, at 857f9c5
 Two bugs, both with large designs. They were seen on 4 cores, and the sizes that show them will
