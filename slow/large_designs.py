@@ -37,7 +37,8 @@ def test_stopping_leaves_the_right_page():
     edit_and_stop(keepup)
     page = read("case/out/index.html")
     assert "<h1>Revision 2</h1>" in page and "http-equiv" not in page
-    assert f"{project.shown().count('new')} of 8 previews are up to date. keepup has stopped." in page
+    current = project.shown().count("new")
+    assert f"{current} of 8 previews are up to date. keepup has stopped." in page
 
 
 PRINTING_STEP = "sleep .5; head -c 300000 /dev/zero"
@@ -55,8 +56,8 @@ def test_copying_times_no_step_out():
         for at in range(count):
             write(f"{folder}/design/d/{at}", str(at).ljust(size))
         project = Project(folder, 16, [PRINTING_STEP])
-        expect_pictures(
-            project, project.start("--import", f"{folder}/design", "--timeout", "1s", "--jobs", jobs))
+        keepup = project.start("--import", f"{folder}/design", "--timeout", "1s", "--jobs", jobs)
+        expect_pictures(project, keepup)
 
 
 def test_a_large_edit_times_no_step_out():
@@ -65,6 +66,13 @@ def test_a_large_edit_times_no_step_out():
     keepup.read_until("started")
     keepup.send(write={"unread": "x" * (200 << 20)})
     expect_pictures(project, keepup)
+
+
+def test_large_outputs_time_no_step_out():
+    """Each takes a fraction of a second alone, but they have to take turns at keepup."""
+    project = Project("case", 32, ["head -c 200000000 /dev/zero", "wc -c"])
+    project.start("--jobs", "32", "--timeout", "1s").finish()
+    assert project.shown() == ["200000000\n"] * 32, set(project.shown())
 
 
 def count_cancels(keepup):
@@ -79,7 +87,8 @@ def count_cancels(keepup):
 
 
 def two_steps(first, second):
-    return Project("case", 4, [(f"sleep {first}; echo a", []), f"sleep {second}; cat - t"], ["t", "d"])
+    steps = [(f"sleep {first}; echo a", []), f"sleep {second}; cat - t"]
+    return Project("case", 4, steps, reads=["t", "d"])
 
 
 def test_canceling_after_copying():
