@@ -72,7 +72,7 @@ None.
   have gone, the chain that has waited longest starts it again, with a new `--timeout`.
 - Time for which keepup was busy counts toward a step's `--timeout`, unless the step ended meanwhile
   or may have filled a pipe, as 4 KiB can. A suspension counts as 0.1 s at most, if keepup was
-  waiting at the time.
+  waiting at the time. Steps that print a lot at once share the time that it takes to read them.
 - A step that has ended by the time that keepup looks doesn't time out, however long it took.
 - `PREVIEW_PROJECT` is one of the variables that make work the same, so after the project file moves
   to another folder, `--warm` reuses nothing.

@@ -371,11 +371,12 @@ pub fn Chains.advance(edit self, source: Store) -> Ended? {
     after children.Children.next returned _ { stopping.is_asked returned false }
   }
 
-  var exits = Map<Size, exec.ExitStatus>(), received = Map<Size, Int>()
+  var exits = Map<Size, exec.ExitStatus>(), received = Map<Size, Int>(), printers = Set<Size>()
   while @commands.next() is some(event) {
     match event {
       :output(at, bytes) => {
         received.get_or_insert(at, 0) += bytes.size
+        if bytes.size >= min_pipeful { printers.add(at) }
         if not @runs[at].capture.add_output(bytes, edit @kept) { @commands.stop(at) }
       }
       :error(at, bytes) => {
@@ -387,7 +388,7 @@ pub fn Chains.advance(edit self, source: Store) -> Ended? {
     }
   }
 
-  if @watch.take() is some(watch) { @count_time(watch, received) }
+  if @watch.take() is some(watch) { @count_time(watch, received, printers) }
   for at, status in exits {
     if not stopping.is_asked() { @end_step(at, status, source) }
   }
@@ -396,12 +397,14 @@ pub fn Chains.advance(edit self, source: Store) -> Ended? {
 }
 
 // Stops each step that has used up its time. `received` has how many bytes the wait got from each.
-fn Chains.count_time(edit self, watch: Watch, received: Map<Size, Int>) {
+// The `printers` may have filled their outputs' pipes, and share the wait's time. Those that flood
+// standard error don't, since only the time limit ever stops them.
+fn Chains.count_time(edit self, watch: Watch, received: Map<Size, Int>, printers: Set<Size>) {
   for at, edit run in @runs {
     is_free = (received.get(at) else 0) < min_pipeful
       and @commands.child(at) is some(child)
       and (run.stopwatch.was_attended(watch) or has_no_news(child))
-    run.stopwatch.count(watch, is_free)
+    run.stopwatch.count(watch, is_free, if printers.has(at) { printers.size } else { 1 })
     if run.stopwatch.own >= @options.timeout and not run.is_stopping() {
       run.has_timed_out = true
       @commands.stop(at)

@@ -2,7 +2,7 @@
 // that a later run needs to know is in a file's name. Nothing is synced, since a file that a power
 // cut has damaged no longer matches its digest.
 //
-//   kept/KEY.DIGEST.LEAST-MOST.LAST_USE   what a successful run printed, and its time in microseconds
+//   kept/KEY.DIGEST.LEAST-MOST.LAST_USE   what a successful run printed. Times are in microseconds
 //   discarded/                            outputs that are never used again, until they're removed
 import io
 import sorted { SortedMap }

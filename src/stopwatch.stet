@@ -32,10 +32,11 @@ pub fn Stopwatch.was_attended(self, watch: Watch) -> Bool {
 
 // `is_free` says that the step was still running after the wait, and had room in its pipes. It then
 // had the time between the waits too, so constant work can't keep a hung step from its limit.
-pub fn Stopwatch.count(edit self, watch: Watch, is_free: Bool) {
+// `sharers` is how many steps took turns at keepup in the wait, if this was one of them.
+pub fn Stopwatch.count(edit self, watch: Watch, is_free: Bool, sharers: Int) {
   if is_free { @own += watch.began - @counted_until }
   if not watch.has_overrun() {
-    @own += watch.ended - watch.began
+    @own += (watch.ended - watch.began) / sharers
   } else if is_free {
     @own += watch.pause  // The step may have been suspended too.
   }
