@@ -4,13 +4,14 @@
 Run it in an empty folder, with the program's full path in $PROGRAM. Name tests to run just those.
 """
 import os
-import shutil
 import signal
 import sys
 import time
 
 sys.path.append(f"{os.path.dirname(__file__)}/../test")
-from driver import Project, make_icons, read, wait_until, write
+from driver import Project, Step, make_icons, read, run_tests, wait_until, write
+
+ICONS = 20_000
 
 
 def edit_and_stop(keepup):
@@ -22,20 +23,22 @@ def edit_and_stop(keepup):
 
 
 def test_stopping_keeps_the_edit():
-    project = Project("case", 32, ["cat d/0"])
+    make_icons("icons", ICONS)
+    project = Project(["cat d/0"], screens=32)
     keepup = project.start("--import", "icons", "--jobs", "32")
-    wait_until(lambda: os.path.exists("case/out/.keepup/work"))
+    wait_until(lambda: os.path.exists("out/.keepup/work"))
     edit_and_stop(keepup)
     assert project.start().finish() == 0 and project.shown() == ["new"] * 32
-    assert not os.path.exists("case/out/.keepup/work")
+    assert not os.path.exists("out/.keepup/work")
 
 
 def test_stopping_leaves_the_right_page():
-    project = Project("case", 8, ["cat d/0"])
+    make_icons("icons", ICONS)
+    project = Project(["cat d/0"], screens=8)
     keepup = project.start("--import", "icons", "--jobs", "8")
     keepup.read_until("settled")
     edit_and_stop(keepup)
-    page = read("case/out/index.html")
+    page = read("out/index.html")
     assert "<h1>Revision 2</h1>" in page and "http-equiv" not in page
     current = project.shown().count("new")
     assert f"{current} of 8 previews are up to date. keepup has stopped." in page
@@ -50,18 +53,18 @@ def expect_pictures(project, keepup):
     assert exit_code == 0 and not errors, errors
 
 
-def test_copying_times_no_step_out():
+def test_copying_the_design_times_no_step_out():
     for count, size, jobs in [(5000, 1000, "4"), (5000, 1000, "8"), (10, 15 << 20, "8")]:
-        folder = f"case/{count}.{jobs}"
+        folder = f"{count}.{jobs}"
         for at in range(count):
             write(f"{folder}/design/d/{at}", str(at).ljust(size))
-        project = Project(folder, 16, [PRINTING_STEP])
+        project = Project([PRINTING_STEP], screens=16, folder=folder)
         keepup = project.start("--import", f"{folder}/design", "--timeout", "1s", "--jobs", jobs)
         expect_pictures(project, keepup)
 
 
 def test_a_large_edit_times_no_step_out():
-    project = Project("case", 24, [PRINTING_STEP])
+    project = Project([PRINTING_STEP], screens=24)
     keepup = project.start("--timeout", "1s")
     keepup.read_until("started")
     keepup.send(write={"unread": "x" * (200 << 20)})
@@ -70,7 +73,7 @@ def test_a_large_edit_times_no_step_out():
 
 def test_large_outputs_time_no_step_out():
     """Each takes a fraction of a second alone, but they have to take turns at keepup."""
-    project = Project("case", 32, ["head -c 200000000 /dev/zero", "wc -c"])
+    project = Project(["head -c 200000000 /dev/zero", "wc -c"], screens=32)
     project.start("--jobs", "32", "--timeout", "1s").finish()
     assert project.shown() == ["200000000\n"] * 32, set(project.shown())
 
@@ -87,14 +90,14 @@ def count_cancels(keepup):
 
 
 def two_steps(first, second):
-    steps = [(f"sleep {first}; echo a", []), f"sleep {second}; cat - t"]
-    return Project("case", 4, steps, reads=["t", "d"])
+    steps = [Step(f"sleep {first}; echo a", []), f"sleep {second}; cat - t"]
+    return Project(steps, screens=4, reads=["t", "d"])
 
 
 def test_canceling_after_copying():
-    shutil.copytree("icons", "case/design")
-    write("case/design/t", "t")
-    keepup = two_steps(0.05, 0.5).start("--import", "case/design", "--max-stale", "1h")
+    make_icons("design", ICONS)
+    write("design/t", "t")
+    keepup = two_steps(0.05, 0.5).start("--import", "design", "--max-stale", "1h")
     keepup.read_until("settled")
     keepup.send(remove=["d"])
     keepup.read_until("settled")
@@ -102,8 +105,8 @@ def test_canceling_after_copying():
 
 
 def test_canceling_after_a_suspension():
-    write("case/design/t", "t")
-    keepup = two_steps(0.2, 1).start("--import", "case/design", "--max-stale", "1h")
+    write("design/t", "t")
+    keepup = two_steps(0.2, 1).start("--import", "design", "--max-stale", "1h")
     keepup.read_until("started")
     time.sleep(0.1)
     keepup.suspend(10)
@@ -111,7 +114,4 @@ def test_canceling_after_a_suspension():
     assert count_cancels(keepup) == 4
 
 
-make_icons("icons", 20_000)
-for test in sys.argv[1:] or [name for name in globals() if name.startswith("test_")]:
-    globals()[test]()
-    shutil.rmtree("case")
+run_tests()

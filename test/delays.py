@@ -4,11 +4,11 @@ import itertools
 import threading
 import time
 
-from driver import Project, make_icons
+from driver import Project, make_icons, run_tests
 
 
 def test_suspending_times_no_step_out():
-    project = Project("suspended", 4, ["sleep .3; head -c 300000 /dev/zero"])
+    project = Project(["sleep .3; head -c 300000 /dev/zero"], screens=4)
     keepup = project.start("--timeout", "1s")
     keepup.read_until("started")
     time.sleep(0.1)
@@ -23,7 +23,7 @@ def test_any_way_of_filling_a_pipe():
     for at, (size, stream) in enumerate(itertools.product([100, 2049, 4097, 200_000], [1, 2])):
         fill = f"dd if=/dev/zero bs={size} count={200_000 // size} status=none >&{stream}"
         cases += f"s{at}) {fill}; sleep .3; {fill};; "
-    project = Project("filled", 8, [f"sleep .2; case $PREVIEW_SCREEN in {cases} esac; sleep .1"])
+    project = Project([f"sleep .2; case $PREVIEW_SCREEN in {cases} esac; sleep .1"], screens=8)
     keepup = project.start("--timeout", "2s", "--jobs", "8")
     keepup.read_until("started")
     for _ in range(3):
@@ -34,7 +34,7 @@ def test_any_way_of_filling_a_pipe():
 
 def test_many_full_pipes():
     """One wait only hears from some of them. They fill while keepup's refusals are left unread."""
-    project = Project("many", 100, ["sleep 1; head -c 300000 /dev/zero"])
+    project = Project(["sleep 1; head -c 300000 /dev/zero"], screens=100)
     keepup = project.start("--timeout", "3s", "--jobs", "100")
     keepup.read_until("started")
     time.sleep(0.2)
@@ -55,7 +55,7 @@ def test_a_hung_step_times_out_under_constant_edits():
         "yes >&2",
     ]
     for at, hang in enumerate(hangs):
-        project = Project(f"hung{at}", 8, [f"test $PREVIEW_SCREEN != s0 || {hang}"])
+        project = Project([f"test $PREVIEW_SCREEN != s0 || {hang}"], screens=8, folder=f"hung{at}")
         keepup = project.start("--import", "icons", "--timeout", "1s", "--max-stale", "0s")
         has_failed = threading.Event()
 
@@ -74,7 +74,4 @@ def test_a_hung_step_times_out_under_constant_edits():
         assert sum(line.startswith("started ") for line in log) <= 80, hang
 
 
-test_a_hung_step_times_out_under_constant_edits()
-test_suspending_times_no_step_out()
-test_any_way_of_filling_a_pipe()
-test_many_full_pipes()
+run_tests()

@@ -5,7 +5,7 @@ import contextlib
 import os
 import signal
 
-from driver import Project, read
+from driver import Project, Step, read, run_tests
 
 
 def descendants(pid):
@@ -23,7 +23,7 @@ def shut_down(keepup):
 
 
 def try_a_shutdown(folder, step, picture, lines):
-    project = Project(folder, 40, [step], reads=["{screen}"])
+    project = Project([step], screens=40, reads=["{screen}"], folder=folder)
     assert project.start("--jobs", "40").finish() == 0
     keepup = project.start()
     for _ in range(lines):
@@ -38,7 +38,7 @@ def try_a_shutdown(folder, step, picture, lines):
 def test_shutdown():
     nap = "sleep .$(($$ % 3 + 1))"
     obliging = f"trap 'exit 0' TERM; echo top; {nap} & wait; echo bottom"
-    steps = [((obliging, ["{screen}"]), "top\nbottom\n"), (f"{nap}; echo ok", "ok\n")]
+    steps = [(Step(obliging, ["{screen}"]), "top\nbottom\n"), (f"{nap}; echo ok", "ok\n")]
     with concurrent.futures.ThreadPoolExecutor(4) as pool:
         tries = [
             pool.submit(try_a_shutdown, f"shutdown{kind}.{at}", step, picture, at % 30 + 1)
@@ -49,10 +49,9 @@ def test_shutdown():
 
 
 def test_signal_to_a_step_alone():
-    project = Project("alone", 1, ["kill -TERM $$"])
+    project = Project(["kill -TERM $$"])
     assert project.start().finish() == 1
     assert project.shown() == ["step0 was killed by signal 15\n"]
 
 
-test_shutdown()
-test_signal_to_a_step_alone()
+run_tests()
