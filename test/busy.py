@@ -3,26 +3,22 @@
 
 The tests count the chains that start meanwhile, and not seconds, which depend on the machine.
 """
-import json
-import os
-import subprocess
+from driver import Project, read, run_tests, write
 
 ICONS = 1000
 
 
-def run(folder, screens, steps, edits):
+def write_icons():
+    for icon in range(ICONS):
+        write(f"design/icons/{icon}", "icon")
+
+
+def build(screens, steps, edits=(), folder="."):
     """Builds previews that each read all the icons, and returns the lines that were printed."""
-    project = {
-        "screens": [f"s{at}" for at in range(screens)], "languages": ["en"], "sizes": ["small"],
-        "reads": ["icons", "theme"], "extension": "txt",
-        "steps": [{"name": f"step{at}", "run": line} for at, line in enumerate(steps)],
-    }
-    with open(f"{folder}.json", "w") as file:
-        json.dump(project, file)
-    return subprocess.run(
-        [os.environ["PROGRAM"], f"{folder}.json", folder, "--import", "design"],
-        input="".join(json.dumps(edit) + "\n" for edit in edits),
-        stdout=subprocess.PIPE, text=True, check=True).stdout.splitlines()
+    project = Project(steps, screens, reads=["icons", "theme"], folder=folder)
+    result = project.run("--import", "design", edits=edits)
+    assert result.returncode == 0, result.stderr
+    return result.stdout.splitlines()
 
 
 def starts_before(log, beginning):
@@ -30,28 +26,26 @@ def starts_before(log, beginning):
     return sum(line.startswith("started ") for line in log[:end])
 
 
-def picture(folder):
-    with open(f"{folder}/s0.en.small/preview.txt") as file:
-        return file.read()
-
-
 def test_large_edits():
+    write_icons()
     edits = [{"write": {"theme": str(at).ljust(100_000)}} for at in range(50)]
-    log = run("edits", 4, ["cat theme"], edits)
+    log = build(4, ["cat theme"], edits)
     starts = starts_before(log, "revision 51 ")
     assert starts <= 32, f"{starts} chains started on old revisions while edits waited in the pipe"
-    assert picture("edits") == edits[-1]["write"]["theme"]
+    assert read("out/s0.en.s/preview.txt") == edits[-1]["write"]["theme"]
 
 
 def test_large_picture():
-    log = run("picture", 80, ["test $PREVIEW_SCREEN != s0 || head -c 10000000 /dev/zero"], [])
+    write_icons()
+    log = build(80, ["test $PREVIEW_SCREEN != s0 || head -c 10000000 /dev/zero"])
     starts = starts_before(log, "built s0.")
     assert starts <= 32, f"{starts} chains started while a picture waited in its pipe"
-    assert picture("picture") == "\0" * 10_000_000
+    assert read("out/s0.en.s/preview.txt") == "\0" * 10_000_000
 
 
 def test_every_pipe():
     """No pipe falls behind, whatever goes through it, and whether or not the others are full."""
+    write_icons()
     small_edits = [{"write": {"notes": str(at).ljust(500)}} for at in range(10_000)]
     one_edit = [{"write": {"notes": "x" * 5_000_000}}]
     flood = "head -c 5000000 /dev/zero"
@@ -66,26 +60,19 @@ def test_every_pipe():
     }
     for name, (edits, step) in loads.items():
         edits = edits + [{"select": "s0"}]
-        log = run(name, 48, [f"test $PREVIEW_SCREEN != s0 || ({step})", "wc -c"], edits)
+        log = build(48, [f"test $PREVIEW_SCREEN != s0 || ({step})", "wc -c"], edits, folder=name)
         starts = max(starts_before(log, "selected "), starts_before(log, "built s0."))
         assert starts <= 32, f"{starts} chains started while {name} waited in a pipe"
 
 
 def test_endless_messages():
     """The first preview's step writes without a break until the last one's has run."""
+    write_icons()
     step = """case $PREVIEW_SCREEN in
       s0) yes >&2 & until test -e "$PREVIEW_PROJECT/last"; do sleep 0.05; done ;;
       s11) touch "$PREVIEW_PROJECT/last" ;;
     esac"""
-    assert "built s0.en.small 1" in run("endless", 12, [step], [])
+    assert "built s0.en.s 1" in build(12, [step])
 
 
-os.makedirs("design/icons")
-for icon in range(ICONS):
-    with open(f"design/icons/{icon}", "w") as icon_file:
-        icon_file.write("icon")
-
-test_large_edits()
-test_large_picture()
-test_every_pipe()
-test_endless_messages()
+run_tests()

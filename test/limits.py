@@ -1,37 +1,31 @@
 #!/usr/bin/env python3
 """Takes the built program, $PROGRAM, to its limits, where one preview mustn't harm the others."""
 import itertools
-import json
 import os
 import resource
 import shutil
 import subprocess
 
+from driver import Project, Step, read, run_tests
+
 MAX_OUTPUT = 268_435_456
 
 
-def run(screens, steps, *options, **setup):
-    """Builds each screen once, in a new preview folder."""
-    project = {
-        "screens": screens, "languages": ["en"], "sizes": ["s"], "reads": ["parts", "parts2"],
-        "steps": [{"name": name, "run": line} for name, line in steps.items()], "extension": "txt",
-    }
-    with open("project.json", "w") as file:
-        json.dump(project, file)
+def build(screens, steps, *options, **setup):
+    """Builds each screen once, in a new preview folder. The steps are shell lines, by name."""
+    named = [Step(line, name=name) for name, line in steps.items()]
+    project = Project(named, screens, reads=["parts", "parts2"])
     shutil.rmtree("out", ignore_errors=True)
-    return subprocess.run(
-        [os.environ["PROGRAM"], "project.json", "out", *options],
-        stdin=subprocess.DEVNULL, capture_output=True, text=True, **setup)
+    return project.run(*options, stdin=subprocess.DEVNULL, **setup)
 
 
 def shown(screen, name):
-    with open(f"out/{screen}.en.s/{name}") as file:
-        return file.read()
+    return read(f"out/{screen}.en.s/{name}")
 
 
 def test_printing_loop():
     step = f"if [ $PREVIEW_SCREEN = a ]; then yes; else head -c {MAX_OUTPUT} /dev/zero; fi"
-    assert run(["a", "b"], {"draw": step}).returncode == 1
+    assert build(["a", "b"], {"draw": step}).returncode == 1
     error = shown("a", "error.txt")
     assert error.startswith("draw printed more than 256 MiB\n"), error
     assert os.path.getsize("out/b.en.s/preview.txt") == MAX_OUTPUT
@@ -47,17 +41,17 @@ def test_any_way_of_printing_too_much():
     }
     for way, step in ways.items():
         for steps in [{"draw": step, "count": "wc -c"}, {"words": "echo", "draw": step}]:
-            assert run(["a"], steps).returncode == 1, way
+            assert build(["a"], steps).returncode == 1, way
             assert shown("a", "error.txt") == "draw printed more than 256 MiB\n", way
 
     # Each step has a limit of its own, and its messages don't count.
-    assert run(["a"], {"draw": f"{full}; echo done >&2", "count": "wc -c"}).returncode == 0
+    assert build(["a"], {"draw": f"{full}; echo done >&2", "count": "wc -c"}).returncode == 0
     assert shown("a", "preview.txt") == f"{MAX_OUTPUT}\n"
 
 
 def test_removed_output():
     step = "echo ok; [ $PREVIEW_SCREEN = b ] || rm -f ../*.output"
-    result = run(["a", "b"], {"draw": step}, "--jobs", "1")
+    result = build(["a", "b"], {"draw": step}, "--jobs", "1")
     assert result.returncode == 1, result.stderr
     assert shown("a", "error.txt").startswith("draw lost its output: ")
     assert shown("b", "preview.txt") == "ok\n"
@@ -75,7 +69,7 @@ def test_any_removal():
         harm = f'path="${{PWD%/*}}{part}"; rm -rf "$path"; {stand_in} "$path"'
         steps = {"step0": "echo ok", "step1": "cat"}
         steps[f"step{at}"] += f"; [ $PREVIEW_SCREEN = b ] || ({harm})"
-        result = run(["a", "b"], steps, "--jobs", "1")
+        result = build(["a", "b"], steps, "--jobs", "1")
         if at == 0 and part == "/design" and stand_in.startswith("ln"):
             assert "a symbolic link leads it out of its folder" in result.stderr
         else:
@@ -101,7 +95,7 @@ def limit_open_files(limit):
 
 def test_too_many_jobs():
     screens = [f"s{at}" for at in range(400)]
-    result = run(screens, {"draw": "echo ok"}, "--jobs", "300", preexec_fn=limit_open_files(1024))
+    result = build(screens, {"draw": "echo ok"}, "--jobs", "300", preexec_fn=limit_open_files(1024))
     assert result.returncode == 0, result.stderr
     assert "keepup: --jobs is lowered to " in result.stderr
     assert all(shown(screen, "preview.txt") == "ok\n" for screen in screens)
@@ -119,7 +113,7 @@ def test_any_limit_on_open_files():
     taken = [os.open(os.devnull, os.O_RDONLY) for _ in range(100)]
     for room, inherited in itertools.product([*range(40, 52), 80, 120], [[], taken]):
         limit = limit_open_files(room + len(inherited))
-        result = run(screens, steps, "--jobs", "1000000", preexec_fn=limit, pass_fds=inherited)
+        result = build(screens, steps, "--jobs", "1000000", preexec_fn=limit, pass_fds=inherited)
         assert result.returncode == 0, (room, len(inherited), result.stderr)
         jobs = most_at_once(result.stdout)
         if room == 120:
@@ -127,7 +121,7 @@ def test_any_limit_on_open_files():
         else:
             assert f"keepup: --jobs is lowered to {jobs}," in result.stderr
 
-    result = run(screens, steps, preexec_fn=limit_open_files(22))
+    result = build(screens, steps, preexec_fn=limit_open_files(22))
     assert result.returncode == 2 and "even for --jobs 1" in result.stderr, result.stderr
     assert not os.path.exists("out/.keepup/design.json")
 
@@ -135,9 +129,4 @@ def test_any_limit_on_open_files():
 # If keepup doesn't stop a printing loop, this keeps it from filling the disk.
 resource.setrlimit(resource.RLIMIT_FSIZE, (2 * MAX_OUTPUT, 2 * MAX_OUTPUT))
 
-test_printing_loop()
-test_any_way_of_printing_too_much()
-test_removed_output()
-test_any_removal()
-test_too_many_jobs()
-test_any_limit_on_open_files()
+run_tests()

@@ -1,42 +1,26 @@
 #!/usr/bin/env python3
 """Floods the built program, $PROGRAM, with edits while a viewer watches the preview folder."""
-import json
 import os
-import subprocess
 import threading
 import time
 
+from driver import Project, read, run_tests
 
-def start(folder, screens, languages, sizes, steps):
-    project = {
-        "screens": screens, "languages": languages, "sizes": sizes, "extension": "txt",
-        "reads": ["screens/{screen}", "words/{language}", "theme"],
-        "steps": [{"name": f"step{at}", "run": run} for at, run in enumerate(steps)],
-    }
-    with open(f"{folder}.json", "w") as file:
-        json.dump(project, file)
-    with open(f"{folder}.log", "w") as log:
-        return subprocess.Popen(
-            [os.environ["PROGRAM"], f"{folder}.json", folder, "--max-stale", "500ms"],
-            stdin=subprocess.PIPE, stdout=log, text=True, bufsize=1)
+READS = ["screens/{screen}", "words/{language}", "theme"]
 
 
-def send(program, **message):
-    print(json.dumps(message), file=program.stdin)
-
-
-def read(path):
-    with open(path) as file:
-        return file.read()
+def start_logging(project):
+    with open("log", "w") as log:
+        return project.start("--max-stale", "500ms", stdout=log)
 
 
 def test_constant_editing():
     """Each edit writes its revision in every file, and each step adds a file that it reads late."""
     screens, languages = ["apply", "offer"], ["en", "de", "es"]
-    names = [f"{screen}.{language}.small" for screen in screens for language in languages]
     files = [f"screens/{name}" for name in screens] + [f"words/{name}" for name in languages] + ["theme"]
     steps = [f"sleep 0.05; cat - {path}" for path in ["words/*", "screens/*", "theme"]]
-    program = start("rapid", screens, languages, ["small"], steps)
+    project = Project(steps, screens, languages, reads=READS)
+    keepup = start_logging(project)
     latest = 1
     is_finished = threading.Event()
 
@@ -44,15 +28,16 @@ def test_constant_editing():
         nonlocal latest
         while not is_finished.wait(0.002):
             latest += 1
-            send(program, select="offer", write={path: f"[{latest}]" for path in files})
+            keepup.send(select="offer", write={path: f"[{latest}]" for path in files})
 
-    seen = {name: [1] for name in names}  # Revision 1 is the empty design, whose chains fail.
+    # Revision 1 is the empty design, whose chains fail.
+    seen = {name: [1] for name in project.previews}
 
     def look():
-        for name in names:
-            if not os.path.islink(f"rapid/{name}"):
+        for name in project.previews:
+            if not os.path.islink(f"out/{name}"):
                 continue
-            result = os.path.realpath(f"rapid/{name}")
+            result = os.path.realpath(f"out/{name}")
             revision = int(read(f"{result}/revision"))
             assert revision >= seen[name][-1], f"{name} went back to {revision}"
             if revision > seen[name][-1]:
@@ -69,33 +54,31 @@ def test_constant_editing():
 
     is_finished.set()
     editor.join()
-    program.stdin.close()
-    assert program.wait() == 0
+    assert keepup.finish() == 0
     look()
     assert all(revisions[-1] == latest for revisions in seen.values()), seen
-    assert "canceled" in read("rapid.log")
+    assert "canceled" in read("log")
 
 
 def test_large_project():
     """Sends 20,000 edits at once to a project of 1,000 previews."""
     screens = [f"s{at}" for at in range(50)]
     languages = [f"l{at}" for at in range(5)]
-    program = start("large", screens, languages, ["s", "m", "l", "xl"], ["cat screens/*"])
+    sizes = ["s", "m", "l", "xl"]
+    keepup = start_logging(Project(["cat screens/*"], screens, languages, sizes, READS))
     for at in range(20_000):
-        send(program, write={f"screens/{screens[at % 50]}": str(at)})
+        keepup.send(write={f"screens/{screens[at % 50]}": str(at)})
 
     # The results that were replaced go five seconds later.
-    while not read("large.log").endswith("settled at revision 20001\n"):
-        assert program.poll() is None
+    while not read("log").endswith("settled at revision 20001\n"):
+        assert keepup.poll() is None
         time.sleep(0.1)
     time.sleep(5)
-    program.stdin.close()
-    assert program.wait() == 0
+    assert keepup.finish() == 0
     for at, screen in enumerate(screens):
-        assert read(f"large/{screen}.l4.xl/preview.txt") == str(19_950 + at)
-    assert len(os.listdir("large/revisions")) == 1000
-    assert len(os.listdir("large/.keepup/files")) == 50
+        assert read(f"out/{screen}.l4.xl/preview.txt") == str(19_950 + at)
+    assert len(os.listdir("out/revisions")) == 1000
+    assert len(os.listdir("out/.keepup/files")) == 50
 
 
-test_constant_editing()
-test_large_project()
+run_tests()

@@ -5,13 +5,13 @@ This file is also the step, whose language says how it behaves. It holds a lock 
 on one of JOBS places, and its daemon shares them. So the locks are only free once all have gone.
 """
 import fcntl
-import json
 import os
 import shlex
 import signal
-import subprocess
 import sys
 import time
+
+from driver import Project, Step, read, run_tests, write
 
 JOBS = 3
 SCREENS = ["apply", "offer"]
@@ -23,11 +23,6 @@ ERRORS = {
     "fine": None,
 }
 NAMES = [f"{screen}.{mood}.small" for screen in SCREENS for mood in ERRORS]
-
-
-def read(path):
-    with open(path) as file:
-        return file.read()
 
 
 def append(path, line):
@@ -73,26 +68,19 @@ def run_step():
     print(sorted(os.listdir("screens")), read(f"screens/{screen}"), read("theme"), end="")
 
 
-def start():
-    step = f"exec {shlex.join([sys.executable, os.path.abspath(__file__), 'step'])}"
-    project = {
-        "screens": SCREENS, "languages": list(ERRORS), "sizes": ["small"], "extension": "txt",
-        "reads": ["screens/{screen}", "theme"],
-        "steps": [{"name": "draw", "run": step}, {"name": "copy", "run": "cat - theme"}],
-    }
-    os.makedirs("design/screens")
+def start_bad_steps():
+    draw = f"exec {shlex.join([sys.executable, os.path.abspath(__file__), 'step'])}"
+    steps = [Step(draw, name="draw"), Step("cat - theme", name="copy")]
+    project = Project(steps, SCREENS, list(ERRORS), ["small"], reads=["screens/{screen}", "theme"])
     os.mkdir("locks")
-    texts = {"project.json": json.dumps(project), "began": "", "faults": ""}
-    texts |= {f"design/{path}": text for path, text in files_at(1).items()}
-    for path, text in texts.items():
-        with open(path, "w") as file:
-            file.write(text)
+    write("began", "")
+    write("faults", "")
+    for path, text in files_at(1).items():
+        write(f"design/{path}", text)
 
     options = ["--import", "design", "--jobs", str(JOBS), "--timeout", "3s", "--max-stale", "4s"]
     with open("log", "w") as log:
-        return subprocess.Popen(
-            [os.environ["PROGRAM"], "project.json", "out", *options],
-            stdin=subprocess.PIPE, stdout=log, text=True, bufsize=1)
+        return project.start(*options, stdout=log)
 
 
 def files_at(revision):
@@ -117,7 +105,8 @@ def look(seen):
         assert shown == (ERRORS[mood] or picture), f"{name} shows {shown}"
 
 
-def test_bad_steps(program):
+def test_bad_steps():
+    keepup = start_bad_steps()
     seen = {name: [0] for name in NAMES}
     latest = 1
     deadline = time.monotonic() + 60
@@ -130,12 +119,11 @@ def test_bad_steps(program):
     while min(map(len, seen.values())) < 3:
         assert time.monotonic() < deadline, f"a preview is stuck: {seen}"
         latest += 1
-        print(json.dumps({"write": files_at(latest)}), file=program.stdin)
+        keepup.send(write=files_at(latest))
         time.sleep(0.05)
         look(seen)
 
-    program.stdin.close()
-    assert program.wait(60) == 1
+    assert keepup.finish(timeout=60) == 1
     look(seen)
     assert all(revisions[-1] == latest for revisions in seen.values()), seen
     assert all(try_lock(f"locks/{name}") for name in os.listdir("locks")), "a process is left"
@@ -146,8 +134,4 @@ def test_bad_steps(program):
 if sys.argv[1:] == ["step"]:
     run_step()
 else:
-    keepup = start()
-    try:
-        test_bad_steps(keepup)
-    finally:
-        keepup.kill()
+    run_tests()
