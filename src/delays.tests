@@ -4,8 +4,8 @@ import io
 import json { Json }
 import sim
 import system
-import tasks
-import server/scenarios { HostProcess, main_host, start_command }
+import server/scenarios { HostProcess, start_command }
+import ./harness { finish, pause, read_shown, stall, wait_for, writing }
 import ./main as keepup
 
 type Tenths = Int where 0 <= it <= 4
@@ -28,8 +28,6 @@ Tool is Json
 data Step { name: Text, run: Text, reads: List<Text>? }
 
 Step is Json
-
-fn pause(time: Duration) { _ = tasks.sleep(time) }
 
 // A simulated pipe never fills, so this waits until keepup has saved each pipeful.
 fn print(bytes: Size) {
@@ -77,19 +75,8 @@ fn with_keepup(steps: List<Step>, options: Str, scene: fn(HostProcess)) {
   )
 }
 
-fn wait_for(process: HostProcess, text: Str) {
-  while not process.stdout().contains(text) { pause(10ms) }
-}
-
-fn write(process: HostProcess, path: Str) {
-  process.type_text(`{"write":{"` + path + `":"` + "{Clock.now()}" + `"}}` + "\n")
-}
-
-fn read_shown(name: Str) -> Text {
-  main_host().run_function(() => {
-    io.read_text(system.any_path("out/a.en.s/{name}")) catch e { "{e}" }
-  })
-}
+// Gives a file contents that it hasn't had before.
+fn change(process: HostProcess, path: Str) { process.type_text(writing(path, "{Clock.now()}")) }
 
 type Pause = Int where 1 <= it <= 300
 type Length = Int where 1 <= it <= 3000
@@ -105,11 +92,11 @@ fn hold_up(process: HostProcess, delay: Delay) {
     pause(1ms * delay.length)
     process.signal(:cont)
   } else {
-    _ = main_host().edit_disk(disk => disk.stall("out/.keepup/files"))
+    stall("out/.keepup/files")
     revisions = process.stdout().count("affects")
-    write(process, "notes")
+    change(process, "notes")
     pause(1ms * delay.length)
-    _ = main_host().edit_disk(disk => disk.stall(none))
+    stall(none)
     while process.stdout().count("affects") == revisions { pause(10ms) }
   }
 }
@@ -120,9 +107,8 @@ test "however keepup is held up, a step that's within the time limit is built" (
 ) with scenarios {
   with_keepup([tool.step(none)], "--timeout 1s", process => {
     for delay in delays { hold_up(process, delay) }
-    process.close_input()
-    expect process.wait_for_exit(1m) == 0
-    expect read_shown("preview.txt").size == tool.amount.bytes
+    expect finish(process) == 0
+    expect read_shown("a.en.s/preview.txt")?.size == tool.amount.bytes
   })
 }
 
@@ -131,10 +117,10 @@ fn taking(time: Tenths) -> Tool { Tool { before: time, amount: :line, after: 0 }
 // Starts a chain, outdates it after this long, and says whether it was canceled.
 fn is_canceled_after(process: HostProcess, time: Duration) -> Bool {
   before = process.stdout().size
-  write(process, "theme")
+  change(process, "theme")
   while not process.stdout()[before..].contains("started") { pause(1ms) }
   pause(time)
-  write(process, "theme")
+  change(process, "theme")
   pause(5s)
   process.stdout()[before..].contains("canceled")
 }
@@ -191,8 +177,7 @@ test "whatever held keepup up, a later chain is only let finish if it really is 
     wait_for(first, "settled")
     var process = first
     if is_restarted {
-      first.close_input()
-      expect first.wait_for_exit(1s) == 0
+      expect finish(first, 1s) == 0
       process = start_command("project.json out --max-stale 1h --warm")
       wait_for(process, "settled")
     }
@@ -211,9 +196,9 @@ test "the time that a step waits for keepup doesn't make its own chain look near
   tool = Tool { before: 1, amount: :picture, after: 4 }
   with_keepup([tool.step(none)], "--max-stale 1h", process => {
     wait_for(process, "settled")
-    write(process, "theme")
+    change(process, "theme")
     hold_up(process, Delay { after: 50, length: 500, is_suspended: true })
-    write(process, "theme")
+    change(process, "theme")
     pause(100ms)
     expect process.stdout().contains("canceled a.en.s 2")
   })

@@ -2,10 +2,9 @@
 // preview, whose one step lists the files that it's given.
 import io
 import json
-import system
-import tasks
-import server/scenarios { CommandResult, main_host, run_command }
+import server/scenarios { CommandResult, run_command }
 import ./design
+import ./harness { pause, read_shown }
 import ./main as keepup
 
 const project_file = `
@@ -35,11 +34,7 @@ fn with_project(scene: fn()) {
 
 fn send(lines: [Str]) -> CommandResult { run_command("project.json out", input: lines.join("\n")) }
 
-fn listed() -> Text {
-  main_host().run_function(() => {
-    io.read_text(system.any_path("out/a.en.s/preview.txt")) catch e { "{e}" }
-  })
-}
+fn listed() -> Text? { read_shown("a.en.s/preview.txt") }
 
 test "a removed folder takes the files below it, by whole names" with scenarios {
   removal = each(`{"remove":["parts"]}`, `{"remove":["parts","parts/y"]}`)
@@ -159,7 +154,7 @@ test "whatever was saved, lines are refused and files are kept as in a plain mod
       if removed.is_empty() and written.is_empty() { continue }
       writes = json.encode(Map.of(written, path => (path, Text("x"))))
       process.type_text(`{"remove":` + json.encode(removed) + `,"write":` + writes + "}\n")
-      _ = tasks.sleep(2s)
+      pause(2s)
       if files_after(files, removed, written) is some(after) {
         revision += 1
         expect process.stdout()

@@ -3,9 +3,11 @@
 import server/scenarios {
   CommandResult, HostProcess, becomes_true, main_host, run_command, start_command, write_file,
 }
-import system
-import tasks
 import ./design
+import ./harness {
+  finish, page_has, pause, read_shown, reported, revision_shown, selecting, settle_at, writing,
+  writing_all,
+}
 
 const project_file = `
   {
@@ -26,7 +28,7 @@ fn shell() -> u8 {
   step = Env.args()[1]
   screen = Env.get("PREVIEW_SCREEN") else panic("it's set")
   language = Env.get("PREVIEW_LANGUAGE") else panic("it's set")
-  _ = tasks.sleep(if step == "drawing" { 2s } else { 1s })
+  pause(if step == "drawing" { 2s } else { 1s })
   file: Path = match step[..] {
     "wording" => "words/{language}"
     "layout" => "screens/{screen}"
@@ -57,28 +59,8 @@ fn with_design(scene: fn()) {
 
 const command = "project.json out --import design"
 
-fn writing(path: Str, text: Str) -> Text { `{"write":{"` + path + `":"` + text + `"}}` + "\n" }
-
-// Reads a file through a preview's link, as a viewer would.
-fn read_shown(path: Str) -> Text? {
-  main_host().run_function(() => {
-    io.read_text(system.any_path("out/{path}")) catch e {
-      if e.reason is :missing { none } else { panic("{e}") }
-    }
-  })
-}
-
 fn picture(name: Str) -> Text? { read_shown("{name}.small/preview.txt") }
-fn revision_of(name: Str) -> Int? { (try read_shown("{name}.small/revision")).trim().to_int() }
-
-// Lists the rest of each printed line that begins with this word.
-fn reported(output: Str, word: Str) -> List<Text> {
-  output.lines().filter_map(line => copy line.strip_prefix("{word} "))
-}
-
-fn settle_at(process: HostProcess, revision: Int) {
-  expect becomes_true(5m, () => process.stdout().ends_with("settled at revision {revision}\n"))
-}
+fn revision_of(name: Str) -> Int? { revision_shown("{name}.small") }
 
 // Starts the program, and waits until it has built everything once.
 fn start_settled(options: Str = "") -> HostProcess {
@@ -86,8 +68,6 @@ fn start_settled(options: Str = "") -> HostProcess {
   settle_at(process, 1)
   process
 }
-
-fn pause(time: Duration) { _ = tasks.sleep(time) }
 
 test "with no edits, it builds every preview and exits" with scenarios {
   with_design(() => {
@@ -111,7 +91,7 @@ test "an edit rebuilds only the previews that read its file" with scenarios {
 
 test "the selected screen is served first" with scenarios {
   with_design(() => {
-    result = run_command("{command} --jobs 1", input: `{"select":"offer"}` + "\n")
+    result = run_command("{command} --jobs 1", input: selecting("offer"))
     expect reported(result.stdout, "built")
       == ["offer.en.small 1", "offer.de.small 1", "apply.en.small 1", "apply.de.small 1"]
   })
@@ -167,10 +147,6 @@ test "a restart carries on from the last edit, and an import replaces it" with s
     expect run_command(command).exit_code == 0
     expect picture("apply.en") == "[en][Apply][blue]" and revision_of("apply.en") == 4
   })
-}
-
-fn page_has(text: Str) -> Bool {
-  read_shown("index.html") is some(html) and html.contains(text)
 }
 
 test "the page shows each preview's revision, and says which are behind" with scenarios {
@@ -268,7 +244,7 @@ fn History.edit_line(edit self, files: [File]) -> Text {
   }
 
   @designs.push(next)
-  `{"write":` + json.encode(written) + "}\n"
+  writing_all(written)
 }
 
 fn History.picture_at(self, name: Str, revision: Int) -> Text {
@@ -305,7 +281,7 @@ fn History.expect_latest(self) {
 test "under constant editing, chains are canceled but every preview keeps moving" with scenarios {
   with_design(() => {
     process = start_settled("--jobs 2")
-    process.type_text(`{"select":"offer"}` + "\n")
+    process.type_text(selecting("offer"))
     var history = History.new()
     for _ in 0..3 {
       // A round of the selected screen takes up to 10 s: the stale limit, an edit and a chain. The
@@ -320,8 +296,7 @@ test "under constant editing, chains are canceled but every preview keeps moving
       expect all_previews.all(name => history.seen[name] > (before.get(name) else 1))
     }
 
-    process.close_input()
-    expect process.wait_for_exit(1m) == 0 and reported(process.stdout(), "canceled").size > 0
+    expect finish(process) == 0 and reported(process.stdout(), "canceled").size > 0
     history.expect_latest()
   })
 }
@@ -340,8 +315,8 @@ test "whatever the designer does, each preview shows one revision and ends at th
     for action in actions {
       match action {
         :change(first, second) => process.type_text(history.edit_line([first, second]))
-        :select_apply => process.type_text(`{"select":"apply"}` + "\n")
-        :select_offer => process.type_text(`{"select":"offer"}` + "\n")
+        :select_apply => process.type_text(selecting("apply"))
+        :select_offer => process.type_text(selecting("offer"))
         :idle(tenths) => pause(100ms * tenths)
       }
 
@@ -349,8 +324,7 @@ test "whatever the designer does, each preview shows one revision and ends at th
       history.look()
     }
 
-    process.close_input()
-    expect process.wait_for_exit(1m) == 0
+    expect finish(process) == 0
     history.look()
     history.expect_latest()
   })
@@ -434,8 +408,7 @@ test "whatever room there is, endless steps leave some for the edits and the oth
     expect has_failed
     for name in ["apply.en", "apply.de"] { expect_lost_output(name) }
     process.type_text(writing("screens/apply", "Mended"))
-    process.close_input()
-    expect process.wait_for_exit(1m) == 0 and process.stderr() == ""
+    expect finish(process) == 0 and process.stderr() == ""
     expect reported(process.stdout(), "failed").size == 2
     expect picture("apply.de") == "[de][Mended][blue]"
   })
@@ -498,8 +471,7 @@ test "whichever change to the disk fails, the last page says truly what's shown"
     })
 
     process.type_text(`{"remove":["words/de"]}` + "\n")
-    process.close_input()
-    expect process.wait_for_exit(1m) is some(1 | 2)
+    expect finish(process) is some(1 | 2)
     expect is_page_stopped()
 
     // A picture that was built with the removed file isn't called up to date.

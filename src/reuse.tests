@@ -7,7 +7,10 @@ import sockets
 import system
 import tasks
 import unix
-import server/scenarios { HostProcess, becomes_true, main_host, start_command, write_file }
+import server/scenarios { HostProcess, main_host, start_command, write_file }
+import ./harness {
+  finish, page_has, pause, read_shown, reported, revision_shown, settle_at, writing,
+}
 import ./main as keepup
 
 // A step's `run` is its name and how many milliseconds it takes.
@@ -116,41 +119,13 @@ fn start(options: Str = "") -> HostProcess {
   start_command("project.json out --import design {options}".trim())
 }
 
-fn write(process: HostProcess, file: File, text: Str) {
-  process.type_text(`{"write":{"` + file.path + `":"` + text + `"}}` + "\n")
-}
-
-fn pause(time: Duration) { _ = tasks.sleep(time) }
-
-fn settle_at(process: HostProcess, revision: Int) {
-  expect becomes_true(5m, () => process.stdout().ends_with("settled at revision {revision}\n"))
-}
-
-fn finish(process: HostProcess) -> Int? {
-  process.close_input()
-  process.wait_for_exit(5m)
-}
-
-// Lists the rest of each printed line that begins with this word.
-fn reported(process: HostProcess, word: Str) -> List<Text> {
-  process.stdout().lines().filter_map(line => copy line.strip_prefix("{word} "))
-}
-
-fn read_shown(path: Str) -> Text? {
-  main_host().run_function(() => {
-    io.read_text(system.any_path("out/{path}")) catch e {
-      if e.reason is :missing { none } else { panic("{e}") }
-    }
-  })
-}
-
 fn runs_of(name: Str) -> Int { Witness.visits().count(visit => visit.step == name) }
 
 test "a chain waits for work that's already running" with scenarios {
   with_plan(Plan { steps: three_steps(1s) }, () => {
     process = start()
     expect finish(process) == 0 and runs_of("wording") == 1
-    expect reported(process, "reused") == ["a.en.l 1 wording"]
+    expect reported(process.stdout(), "reused") == ["a.en.l 1 wording"]
     expect read_shown("a.en.l/preview.txt") == "[a][en][l][red]"
   })
 }
@@ -159,7 +134,8 @@ test "a waiting chain keeps its job" with scenarios {
   with_plan(Plan { languages: ["en", "de"], steps: three_steps(1s) }, () => {
     process = start("--jobs 2")
     pause(900ms)
-    expect reported(process, "started") == ["a.en.s 1", "a.en.l 1"] and runs_of("wording") == 1
+    expect reported(process.stdout(), "started") == ["a.en.s 1", "a.en.l 1"]
+      and runs_of("wording") == 1
   })
 }
 
@@ -170,10 +146,10 @@ test "canceling the chain that runs the work, or one that waits, harms no other"
     write_file("design/screens/a", screen)
     process = start()
     pause(300ms)
-    write(process, edited, "new")
+    process.type_text(writing(edited.path, "new"))
     expect finish(process) == 0
-    expect reported(process, "canceled") == ["a.en.{edited.name} 1"]
-    expect Set.of(reported(process, "built"))
+    expect reported(process.stdout(), "canceled") == ["a.en.{edited.name} 1"]
+    expect Set.of(reported(process.stdout(), "built"))
       == Set.of(["a.en.{other.name} 1", "a.en.{edited.name} 2"])
     expect read_shown("a.en.{other.name}/preview.txt") == "[{screen}][en][{other.name}][red]"
     expect read_shown("a.en.{edited.name}/preview.txt") == "[{screen}][en][new][red]"
@@ -190,7 +166,7 @@ test "the waiting chains show the error of a run that fails or times out" with s
     write_file("design/screens/a", screen)
     process = start("--timeout {timeout}")
     expect finish(process) == 1 and runs_of("wording") == 1
-    expect reported(process, "reused").is_empty()
+    expect reported(process.stdout(), "reused").is_empty()
     for name in ["a.en.s", "a.en.l"] { expect read_shown("{name}/error.txt") == error }
   })
 }
@@ -201,8 +177,8 @@ test "a canceled chain's finished steps are kept, and the one that was stopped i
   with_plan(Plan { sizes: ["s"], steps: three_steps(1s) }, () => {
     process = start()
     pause(1200ms)  // The first chain starts after a tick of 100 ms.
-    write(process, :theme, "blue")
-    expect finish(process) == 0 and reported(process, "reused") == ["a.en.s 2 wording"]
+    process.type_text(writing("theme", "blue"))
+    expect finish(process) == 0 and reported(process.stdout(), "reused") == ["a.en.s 2 wording"]
     expect ["wording", "layout", "drawing"].map(name => runs_of(name)) == [1, 2, 1]
   })
 }
@@ -220,15 +196,15 @@ test "later chains go by the time that a reused step's real run took" with scena
   with_plan(two_steps(1500ms, 500ms), () => {
     process = start("--nearly-done 50 --max-stale 1h")
     settle_at(process, 1)
-    write(process, :theme, "blue")
+    process.type_text(writing("theme", "blue"))
     settle_at(process, 2)
-    expect reported(process, "reused") == ["a.en.s 2 first"]
+    expect reported(process.stdout(), "reused") == ["a.en.s 2 first"]
 
-    write(process, :a, "one")
+    process.type_text(writing("screens/a", "one"))
     pause(delay)
-    write(process, :a, "two")
+    process.type_text(writing("screens/a", "two"))
     expect finish(process) == 0
-    expect reported(process, "built").join(" ").replace("a.en.s ", "") == built
+    expect reported(process.stdout(), "built").join(" ").replace("a.en.s ", "") == built
   })
 }
 
@@ -238,13 +214,13 @@ test "a chain that has just reused a long run is nearly done" with scenarios {
     write_file("design/screens/a", screen)
     process = start("--max-stale 1h")
     settle_at(process, 1)
-    write(process, :a, "other")
+    process.type_text(writing("screens/a", "other"))
     settle_at(process, 2)
 
     process.type_text(`{"write":{"screens/a":"` + screen + `","theme":"blue"}}` + "\n")
     pause(200ms)
-    write(process, :theme, "green")
-    expect finish(process) == 0 and reported(process, "canceled").size == canceled
+    process.type_text(writing("theme", "green"))
+    expect finish(process) == 0 and reported(process.stdout(), "canceled").size == canceled
   })
 }
 
@@ -254,13 +230,13 @@ test "a chain that waits is as far along as the run that it waits for" with scen
     settle_at(process, 1)
 
     // The second preview's chain is canceled early, and its next one joins the first one's run.
-    write(process, :a, "new")
+    process.type_text(writing("screens/a", "new"))
     pause(2s)
-    write(process, :l, "one")
+    process.type_text(writing("sizes/l", "one"))
     pause(1s)
-    write(process, :l, "two")
-    expect finish(process) == 0 and reported(process, "canceled") == ["a.en.l 2"]
-    expect reported(process, "built").has("a.en.l 3")
+    process.type_text(writing("sizes/l", "two"))
+    expect finish(process) == 0 and reported(process.stdout(), "canceled") == ["a.en.l 2"]
+    expect reported(process.stdout(), "built").has("a.en.l 3")
   })
 }
 
@@ -269,14 +245,14 @@ test "a warm start knows how long the kept outputs' runs took" with scenarios {
     expect finish(start()) == 0
     process = start("--warm --nearly-done 50 --max-stale 1h")
     settle_at(process, 2)
-    expect reported(process, "reused").size == 2
+    expect reported(process.stdout(), "reused").size == 2
 
-    write(process, :a, "one")
+    process.type_text(writing("screens/a", "one"))
     pause(500ms)
-    write(process, :a, "two")
+    process.type_text(writing("screens/a", "two"))
     pause(1250ms)
-    write(process, :a, "three")
-    expect finish(process) == 0 and reported(process, "canceled") == ["a.en.s 3"]
+    process.type_text(writing("screens/a", "three"))
+    expect finish(process) == 0 and reported(process.stdout(), "canceled") == ["a.en.s 3"]
   })
 }
 
@@ -298,7 +274,7 @@ test "kept outputs give their room to a step that needs it" with scenarios {
 
     // The next picture only has room once the last one's kept copy has gone.
     main_host().edit_disk(disk => { disk.free_bytes = 50_000 })
-    write(process, :a, "new")
+    process.type_text(writing("screens/a", "new"))
     expect finish(process) == 0 and read_shown("a.en.s/preview.txt")?.size == 20_007
   })
 }
@@ -316,12 +292,12 @@ test "a refresh cancels outdated chains, and a preview shows what it did meanwhi
   with_plan(Plan { sizes: ["s"], steps: three_steps(1s) }, () => {
     process = start()
     settle_at(process, 1)
-    write(process, :a, "b")
+    process.type_text(writing("screens/a", "b"))
     pause(300ms)
-    write(process, :a, "a")
+    process.type_text(writing("screens/a", "a"))
     change_tool(process, "new")
     pause(1s)
-    expect reported(process, "canceled") == ["a.en.s 2"]
+    expect reported(process.stdout(), "canceled") == ["a.en.s 2"]
     expect read_shown("a.en.s/preview.txt") == "[a][en][s][red]"
     expect finish(process) == 0 and read_shown("a.en.s/preview.txt") == all_new
   })
@@ -334,7 +310,7 @@ test "a run that spans a refresh serves the chains that waited for it, and isn't
     pause(500ms)
     change_tool(process, "new")
     expect finish(process) == 0 and runs_of("wording") == 2
-    expect reported(process, "reused").has("a.en.l 1 wording")
+    expect reported(process.stdout(), "reused").has("a.en.l 1 wording")
     expect read_shown("revisions/a.en.s.1/preview.txt") == "[a][en][s]new[red]new"
     expect read_shown("a.en.s/preview.txt") == all_new
   })
@@ -354,11 +330,11 @@ test "a new chain takes neither the output nor the error of a run from before a 
     // With nothing kept, an edit has just a.en.l run the drawing that both previews need.
     main_host().run_function(() => io.remove_tree("out/.keepup/kept") catch e { panic("{e}") })
     Witness.set_tool(old_tool)
-    write(process, :l, "xl")
+    process.type_text(writing("sizes/l", "xl"))
     pause(1s)
     change_tool(process, "new")
     expect finish(process) == 0 and runs_of("drawing") == 3
-    expect reported(process, "failed").size == if old_tool == "BAD" { 1 } else { 0 }
+    expect reported(process.stdout(), "failed").size == if old_tool == "BAD" { 1 } else { 0 }
     for name in ["a.en.s", "a.en.l"] {
       expect read_shown("{name}/preview.txt") is some(text) and text.starts_with("[red]new[a]")
     }
@@ -449,7 +425,7 @@ fn Model.afresh(self, language: File, size: File, revision: Int) -> (Text, Text)
 fn Model.look(self, is_settled: Bool) {
   for (language, size) in model_previews {
     name = "a.{language.name}.{size.name}"
-    revision = read_shown("{name}/revision")?.trim().to_int() else {
+    revision = revision_shown(name) else {
       expect not is_settled
       continue
     }
@@ -507,7 +483,7 @@ fn play(steps: [Reads; 3], options: Str, actions: [Action]) {
     match action {
       :write(file, contents) => {
         model.revise([(file, contents.text)])
-        write(process, file, contents.text)
+        process.type_text(writing(file.path, contents.text))
       }
       :idle(tenths) => pause(100ms * tenths)
       :refresh => {
@@ -638,7 +614,7 @@ test "a refresh that can't discard the outputs stops keepup, and isn't saved" wi
     process.type_text(refresh_line)
     expect process.wait_for_exit(1s) == 2 and not process.stderr().contains("refused")
     expect process.stdout().ends_with("settled at revision 2\n")
-    expect read_shown("index.html") is some(page) and page.contains("0 of 1 preview")
+    expect page_has("0 of 1 preview")
     expect finish(start("--warm")) == 0 and read_shown("a.en.s/revision") == "3\n"
   })
 }

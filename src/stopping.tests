@@ -5,7 +5,8 @@ import sockets
 import system
 import tasks
 import unix
-import server/scenarios { HostProcess, main_host, process_with_pid, start_command }
+import server/scenarios { HostProcess, process_with_pid, start_command }
+import ./harness { page_has, pause, read_shown, settle_at, stall, wait_for, writing }
 import ./main as keepup
 
 const screens: List<Text> = ["a", "b", "c"]
@@ -49,10 +50,6 @@ fn run_step(is_obliging: Bool) -> u8 {
 
 fn picture_of(theme: Str) -> Text { "<{theme}><>" }
 
-fn writing(path: Str, text: Str) -> Text { `{"write":{"` + path + `":"` + text + `"}}` + "\n" }
-
-fn pause(time: Duration) { _ = tasks.sleep(time) }
-
 // Starts keepup, and waits until every preview is red, at revision 1.
 fn with_keepup(is_obliging: Bool, scene: fn(HostProcess)) {
   scenarios.run(
@@ -62,23 +59,19 @@ fn with_keepup(is_obliging: Bool, scene: fn(HostProcess)) {
     other_programs: _ => run_step(is_obliging) catch e { io.report(4, "{e}") },
     () => {
       process = start_command("project.json out --import design --jobs 2")
-      expect scenarios.becomes_true(1m, () => process.stdout().contains("settled"))
+      settle_at(process, 1)
       scene(process)
     },
   )
 }
 
-fn read_shown(path: Str) -> Text {
-  main_host().run_function(() => io.read_text(system.any_path("out/{path}")) catch e { "{e}" })
-}
-
-fn pictures() -> List<Text> {
+fn pictures() -> List<Text?> {
   screens.map(screen => read_shown("{screen}.en.s/preview.txt"))
 }
 
 fn expect_warm_start_to_show(theme: Str) {
   expect scenarios.run_command("project.json out --warm").exit_code == 0
-  expect pictures() == List.filled(3, picture_of(theme))
+  expect pictures() == List.filled(3, some(picture_of(theme)))
 }
 
 table Request | signal: unix.SignalKind | exit_code: Int {
@@ -89,8 +82,6 @@ table Request | signal: unix.SignalKind | exit_code: Int {
 
 type Millis = Int where 0 <= it <= 300
 
-fn stall(folder: Text?) { _ = main_host().edit_disk(disk => disk.stall(folder)) }
-
 // A call that was stalled goes on up to a second after the stall has ended.
 const time_to_resume = 1s
 
@@ -100,7 +91,7 @@ fn write_slowly(process: HostProcess, theme: Str) {
   process.type_text(writing("theme", theme))
   pause(100ms)
   stall(none)
-  while not process.stdout().contains("revision 2") { pause(1ms) }
+  wait_for(process, "revision 2", interval: 1ms)
 }
 
 test "whenever keepup and then its steps are signaled, every picture is whole, now and later" (
@@ -133,8 +124,6 @@ test "whenever keepup and then its steps are signaled, every picture is whole, n
     expect_warm_start_to_show("blue")
   })
 }
-
-fn page_has(text: Str) -> Bool { read_shown("index.html").contains(text) }
 
 test "a signal keeps an edit that takes ten seconds to save" with scenarios {
   with_keepup(false, process => {

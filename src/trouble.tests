@@ -1,12 +1,12 @@
 // These tests run the real main on a simulated machine, where steps fail, hang and ignore SIGTERM
 // side by side while the designer edits. test/trouble.py does that with real processes.
 import io
-import json
 import sockets
 import system
 import tasks
 import unix
-import server/scenarios { HostProcess, main_host, process_with_pid, start_command }
+import server/scenarios { HostProcess, process_with_pid, start_command }
+import ./harness { finish, pause, read_shown, reported, revision_shown, selecting, writing_all }
 import ./main as keepup
 
 // Each step reads one file, which holds a mood and the revision that wrote it.
@@ -93,9 +93,9 @@ fn run_step() -> u8 {
   match mood {
     :stubborn | :wedged => _ = sockets.ignore_signals([:term], () => tasks.sleep(mood.time))
     :obliging => _ = sockets.until_signal([:term], 1h, () => tasks.sleep(mood.time))
-    :fine | :slow | :stuck => _ = tasks.sleep(mood.time)
+    :fine | :slow | :stuck => pause(mood.time)
     :failing => {
-      _ = tasks.sleep(mood.time)
+      pause(mood.time)
       return 3
     }
   }
@@ -144,10 +144,10 @@ fn Session.write(edit self, moods: [(File, Mood)]) {
   }
 
   @designs.push(next)
-  @process.type_text(`{"write":` + json.encode(written) + "}\n")
+  @process.type_text(writing_all(written))
 }
 
-fn Session.select(self, screen: Str) { @process.type_text(`{"select":"` + screen + `"}` + "\n") }
+fn Session.select(self, screen: Str) { @process.type_text(selecting(screen)) }
 
 fn Session.text_at(self, file: File, revision: Int) -> Text {
   (mood, written) = @designs[revision - 1][file]
@@ -173,20 +173,12 @@ fn Session.outcome_at(self, preview: Preview, revision: Int) -> (Text, Text) {
   ("preview.txt", preview.files.map(file => "[{@text_at(file, revision)}]").join(""))
 }
 
-fn read_shown(path: Str) -> Text? {
-  main_host().run_function(() => {
-    io.read_text(system.any_path("out/{path}")) catch e {
-      if e.reason is :missing { none } else { panic("{e}") }
-    }
-  })
-}
-
 // Lets time pass, and then expects that each preview shows exactly the picture or the error of its
 // revision, and hasn't gone back. A canceled chain has to be gone once its half second is over.
 fn Session.watch_for(edit self, time: Duration) {
-  _ = tasks.sleep(time)
+  pause(time)
   for preview in Preview.all {
-    revision = read_shown("{preview.title}/revision")?.trim().to_int() else 0
+    revision = revision_shown(preview.title) else 0
     expect revision >= (@seen.get(preview) else 0)
     @seen[preview] = revision
     if revision == 0 { continue }
@@ -195,7 +187,7 @@ fn Session.watch_for(edit self, time: Duration) {
   }
 
   now = Clock.monotonic()
-  for chain in @reported("canceled") { _ = @canceled.get_or_insert(chain, now) }
+  for chain in @chains("canceled") { _ = @canceled.get_or_insert(chain, now) }
   for visit in Witness.visits() {
     if @canceled.get((visit.preview, visit.revision)) is some(time_seen)
         and now - time_seen > 600ms {
@@ -207,19 +199,17 @@ fn Session.watch_for(edit self, time: Duration) {
 fn is_alive(visit: Visit) -> Bool { process_with_pid(visit.pid).exit_code() is none }
 
 // Lists the chains in the printed lines that begin with this word.
-fn Session.reported(self, word: Str) -> List<(Preview, Int)> {
-  @process.stdout().lines().filter_map(line => {
-    (title, number) = (try line.strip_prefix("{word} ")).cut(' ')
+fn Session.chains(self, word: Str) -> List<(Preview, Int)> {
+  reported(@process.stdout(), word).filter_map(chain => {
+    (title, number) = chain.cut(' ')
     (try Preview.all.first_where(known => known.title == title), try (try number).to_int())
   })
 }
 
 // Ends the input, and then judges the whole run.
 fn Session.expect_to_catch_up(edit self) {
-  @process.close_input()
-
   // A chain takes at most 6.5 s, and each preview may end an outdated one and then needs one more.
-  exit_code = @process.wait_for_exit(7s * (Preview.all.size + 1))
+  exit_code = finish(@process, 7s * (Preview.all.size + 1))
   @watch_for(0s)
   expect Preview.all.all(preview => @is_current(preview, @seen[preview]))
   has_error = Preview.all.any(preview => @outcome_at(preview, @designs.size).0 == "error.txt")
@@ -233,8 +223,8 @@ fn Session.expect_to_catch_up(edit self) {
   }
 
   // Each chain ended in just one way, and only outdated ones were canceled.
-  endings = @reported("built") + @reported("failed") + @reported("canceled")
-  started = @reported("started")
+  endings = @chains("built") + @chains("failed") + @chains("canceled")
+  started = @chains("started")
   expect Set.of(endings) == Set.of(started) and endings.size == started.size == Set.of(started).size
   expect @canceled.all(((preview, revision), _) => not @is_current(preview, revision))
 }
@@ -274,7 +264,7 @@ test "with every kind of bad step at once, the limit holds and every preview kee
     stopped =
       last_moods.filter_map((chain, mood) => if session.canceled.has(chain) { mood } else { none })
     expect Set.of(stopped) == Set.of(Mood.all)
-    expect session.reported("built").size > 0 and session.reported("failed").size > 0
+    expect session.chains("built").size > 0 and session.chains("failed").size > 0
   })
 }
 
