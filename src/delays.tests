@@ -40,7 +40,13 @@ fn print(bytes: Size) {
   }
 }
 
+// A step's `run` is a Tool, or else `hang`.
 fn run_step() -> u8 {
+  if Env.args()[1] == "hang" {
+    pause(300s)
+    return 0
+  }
+
   tool = json.decode<Tool>(Env.args()[1])
   pause(100ms * tool.before)
   print(tool.amount.bytes)
@@ -109,6 +115,17 @@ test "however keepup is held up, a step that's within the time limit is built" (
     for delay in delays { hold_up(process, delay) }
     expect finish(process) == 0
     expect read_shown("a.en.s/preview.txt")?.size == tool.amount.bytes
+  })
+}
+
+test "a suspension counts as 0.1 s at most toward a hung step's time limit" with scenarios {
+  with_keepup([Step { name: "draw", run: "hang", reads: none }], "--timeout 1s", process => {
+    hold_up(process, Delay { after: 100, length: 3000, is_suspended: true })
+    resumed = Clock.monotonic()
+    wait_for(process, "failed")
+    expect 780ms <= Clock.monotonic() - resumed <= 820ms
+    expect finish(process) == 1
+    expect read_shown("a.en.s/error.txt") == "step0 took longer than 1s\n"
   })
 }
 

@@ -213,6 +213,16 @@ test "it only writes in a folder that's its own" with scenarios {
   })
 }
 
+test "an option that's out of range is named, and no preview folder is made" with scenarios {
+  (option, value) =
+    each(("--jobs", " 0"), ("--nearly-done", " 101"), ("--max-stale", "=-1s"), ("--timeout", " 0s"))
+  with_design(() => {
+    result = run_command("project.json out {option}{value}")
+    expect result.exit_code == 2 and result.stderr.starts_with("keepup: {option}")
+    expect not main_host().run_function(() => io.exists("out") catch e { panic("{e}") })
+  })
+}
+
 const all_previews: List<Text> = ["apply.en", "apply.de", "offer.en", "offer.de"]
 
 table File | path: Str       | first: Str {

@@ -17,6 +17,30 @@ def test_suspending_times_no_step_out():
     assert project.shown() == ["\0" * 300_000] * 4
 
 
+def suspend_during(step):
+    """Returns the project and keepup, just as that resumes."""
+    project = Project([step])
+    keepup = project.start("--timeout", "1s")
+    keepup.read_until("started")
+    time.sleep(0.1)
+    keepup.suspend(3)
+    return project, keepup
+
+
+def test_a_slow_step_that_ends_during_a_suspension_is_built():
+    project, keepup = suspend_during("sleep 2; echo ok")
+    assert keepup.finish() == 0 and project.shown() == ["ok\n"], project.shown()
+
+
+def test_a_hung_step_has_the_rest_of_its_time_after_a_suspension():
+    """That's about 0.8 s. A busy machine blurs it, so src/delays.tests has the exact time."""
+    project, keepup = suspend_during("sleep 300")
+    resumed = time.monotonic()
+    keepup.read_until("failed")
+    assert 0.4 < time.monotonic() - resumed < 2.5
+    assert keepup.finish() == 1 and project.shown() == ["step0 took longer than 1s\n"]
+
+
 def test_any_way_of_filling_a_pipe():
     """A pipe holds less of some sizes of write. Each step is held up again once it's let go."""
     cases = ""
