@@ -183,7 +183,7 @@ pub fn Chains.start(edit self, at: Size, preview: Preview, source: Store) -> End
   none
 }
 
-// Lists what the store has to keep, since a reusable step's files are only copied when it runs.
+// Lists what the store mustn't remove, since a reusable step's files are only copied when it runs.
 pub fn Chains.designs_in_use(self) -> List<Frozen<Design>> {
   if @options.steps.all(step => step.reads is none) { return [] }
   @running.map((_, chain) => chain.design)
@@ -345,7 +345,7 @@ fn Run.is_stopping(self) -> Bool {
 }
 
 // Says that a step would have timed out by now, if keepup hadn't held it up.
-pub fn Chains.has_overdue_step(self) -> Bool {
+pub fn Chains.may_have_hung_step(self) -> Bool {
   @runs.any((_, run) => not run.is_stopping() and run.stopwatch.timing().most > @options.timeout)
 }
 
@@ -574,7 +574,7 @@ pub fn Chains.refresh(edit self) {
   @kept.discard_all()
 }
 
-pub fn Chains.has_litter(self) -> Bool { @kept.has_litter() }
+pub fn Chains.has_discarded(self) -> Bool { @kept.has_discarded() }
 
 // Removes some of what a refresh discarded. There may be too much to keep the edits waiting for.
 pub fn Chains.sweep(edit self) {

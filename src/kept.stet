@@ -21,8 +21,8 @@ pub type Kept {
   by_use: SortedMap<Int, Digest> = SortedMap.new(),
   used: Int = 0,
   next_use: Int = 0,
-  // The discarded paths that are still to be removed, last first. A folder comes before its files.
-  litter: List<Text> = [],
+  // The paths that are still to be removed, last first. A folder comes before its files.
+  discarded: List<Text> = [],
 }
   // What's kept is within the limit, where each output counts as its size or as 4 KiB.
   claim @used == @by_key.values().sum(output => max(output.size, 4096))
@@ -80,11 +80,14 @@ pub fn Kept.discard_all(edit self) {
   claim if succeeds { @used == 0 and @by_key.is_empty() }
 
   if @folder.stat("kept") is not none {
+    // The name is free, since a folder is named after its position in the list, and is only taken
+    // off that once it has gone. The first is discarded/ itself, which `open` has removed.
+    bin = if @discarded.is_empty() { "discarded" } else { "discarded/{@discarded.size}" }
+
     // They go in one step, so that a crash can't leave some for a later start with --warm.
-    bin = if @litter.is_empty() { "discarded" } else { "discarded/{@litter.size}" }
     @folder.rename("kept", bin)
-    @litter.push(bin)
-    for key, output in @by_key { @litter.push("{bin}/{output.name(key)}") }
+    @discarded.push(bin)
+    for key, output in @by_key { @discarded.push("{bin}/{output.name(key)}") }
   }
 
   @by_key.clear()
@@ -92,13 +95,13 @@ pub fn Kept.discard_all(edit self) {
   @used = 0
 }
 
-pub fn Kept.has_litter(self) -> Bool { not @litter.is_empty() }
+pub fn Kept.has_discarded(self) -> Bool { not @discarded.is_empty() }
 
 // Removes something that was discarded. Returns false if there's nothing left.
 pub fn Kept.sweep_one(edit self) -> Bool {
-  path = @litter.last() else return false
+  path = @discarded.last() else return false
   @folder.remove_tree(path, durable: false)
-  _ = @litter.pop()
+  _ = @discarded.pop()
   true
 }
 

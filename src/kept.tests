@@ -127,9 +127,9 @@ test "an earlier keepup's output is reused, and its run took at most the time th
 }
 
 test "a power cut during a plain start or a discard leaves all of the kept outputs or none" {
-  (is_start, has_litter) = each((true, false), (false, false), (false, true))
+  (is_start, has_discarded) = each((true, false), (false, false), (false, true))
   var kept = open()
-  if has_litter {
+  if has_discarded {
     kept.make("c", 2)
     kept.discard_all()
   }
@@ -207,6 +207,6 @@ test "the output that was least recently made or reused goes first" (actions: Ac
     }
 
     expect kept_bytes() == oldest_first.sum(sample => max(sample.size, 4096))
-    expect io.exists("state/discarded") == kept.has_litter()
+    expect io.exists("state/discarded") == kept.has_discarded()
   }
 }

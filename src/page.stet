@@ -72,5 +72,9 @@ fn picture(name: Str, revision: Int, file: Str) -> Html {
 
 fn stale_status(state: Progress, is_live: Bool) -> Text {
   if not is_live { return "out of date" }
-  if state.run is some(run) and not run.is_canceled { "building {run.revision}" } else { "waiting" }
+  if state.chain is some(chain) and not chain.is_canceled {
+    "building {chain.revision}"
+  } else {
+    "waiting"
+  }
 }

@@ -111,7 +111,7 @@ pub fn Runner.is_all_well(self) -> Bool {
 }
 
 // Until the discarded outputs have gone, what's on the disk may be over the limit.
-fn Runner.is_settled(self) -> Bool { @schedule.is_settled() and not @chains.has_litter() }
+fn Runner.is_settled(self) -> Bool { @schedule.is_settled() and not @chains.has_discarded() }
 
 fn Runner.keep_up(edit self) {
   // However it's stopped, what it has read is handled, and what it has handled is saved.
@@ -124,7 +124,7 @@ fn Runner.keep_up(edit self) {
   // first chain on.
   while @is_input_open or not @is_settled() {
     is_idle = @is_settled() and not @gallery.has_lingering()
-    is_busy = @chains.has_endings() or @chains.has_litter()
+    is_busy = @chains.has_endings() or @chains.has_discarded()
     arrival = @wait(if is_idle { forever } else if is_busy { glance } else { tick })
 
     // A round is played even after a signal, to save what was read. It then skips its long work.
@@ -149,7 +149,7 @@ fn Runner.play_round(edit self, take arrival: Arrival) {
   // A revision is saved before it's built, so that a restart can't go back behind what's shown.
   @store.save(@chains.designs_in_use())
   @start_chains()
-  if @chains.has_litter() { @chains.sweep() }
+  if @chains.has_discarded() { @chains.sweep() }
 
   if @is_settled() and (not was_settled or @schedule.latest > previous) {
     @report("settled at revision {@schedule.latest}")
@@ -176,7 +176,7 @@ fn Runner.read_pipes(edit self, take first: Arrival) -> List<Ended> {
     if Clock.monotonic() >= deadline { return endings }
 
     // A step that hangs and keeps filling its pipe only uses up its time while keepup is here.
-    if arrival.is_quiet and not @chains.has_overdue_step() { return endings }
+    if arrival.is_quiet and not @chains.may_have_hung_step() { return endings }
     arrival = @wait(reading_time / 10)
   }
 }
@@ -216,7 +216,8 @@ fn Runner.handle_input(edit self, input: Stdin.read) {
 
 // A terminal that hangs up fails the read, which may be in the same round as its last lines.
 fn Runner.give_up_reading(edit self, take failure: error.Error) -> never {
-  @store.save()
+  // The failure stops every chain, so no step will need the files of an earlier revision.
+  @store.save(in_use: [])
   fail failure
 }
 

@@ -2,7 +2,7 @@
 part waiting
 
 import ./design { Revision }
-import ./progress { Progress, Run }
+import ./progress { Progress, ChainState }
 
 pub data Limits { jobs: Count, max_stale: Duration }
 
@@ -65,9 +65,9 @@ pub fn Schedule.revise(edit self, revision: Revision, affected: [Size], now: Mon
       @previews[at].wanted == revision
         and not @previews[at].is_up_to_date()
         and @previews[at].stale_since == ((old @previews)[at].stale_since else now)
-        and @previews[at].run == (old @previews)[at].run.map(run => Run {
-          ..run,
-          outdated_at: run.outdated_at else now,
+        and @previews[at].chain == (old @previews)[at].chain.map(chain => ChainState {
+          ..chain,
+          outdated_at: chain.outdated_at else now,
         })
     } else {
       @previews[at] == (old @previews)[at]
@@ -90,7 +90,7 @@ pub fn Schedule.start_next(edit self, now: MonotonicTime) -> Size? {
   // So if no chain runs afterward, every preview has caught up.
   claim if not @previews.any(preview => preview.is_running()) { @is_settled() }
   claim if result is some(at) {
-    (old @previews)[at].is_waiting() and @previews[at].run?.revision == @latest
+    (old @previews)[at].is_waiting() and @previews[at].chain?.revision == @latest
   }
 
   // Another screen only goes ahead of the selected one if it's overdue and has been passed over.
@@ -233,9 +233,9 @@ pub fn Schedule.cancel_if_wasteful(
   now: MonotonicTime,
 ) -> Bool {
   claim result
-    == ((old @previews)[at].run is some(run)
-      and not run.is_canceled
-      and run.revision < @previews[at].wanted
+    == ((old @previews)[at].chain is some(chain)
+      and not chain.is_canceled
+      and chain.revision < @previews[at].wanted
       and not is_nearly_done
       and not @previews[at].is_overdue(@limits.max_stale, now))
   claim @selected == old @selected and @passed_over == old @passed_over
@@ -247,7 +247,7 @@ pub fn Schedule.cancel_if_wasteful(
 // as, or none if it was canceled.
 pub fn Schedule.finish(edit self, at: Size, now: MonotonicTime) -> Revision? {
   claim if result is some(revision) {
-    revision == (old @previews)[at].run?.revision and revision > (old @previews)[at].shown
+    revision == (old @previews)[at].chain?.revision and revision > (old @previews)[at].shown
   }
 
   // The count goes up by one for each result that has overtaken an overdue preview.

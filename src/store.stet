@@ -1,4 +1,4 @@
-// Keeps the latest revision on disk, so that a restart carries on from it and not from an older
+// Saves the latest revision on disk, so that a restart carries on from it and not from an older
 // one.
 //
 //   design.json    the revision's number, and each file's digest
@@ -125,7 +125,7 @@ pub fn Store.revise(edit self, take change: Edit) -> List<DesignPath> {
     if not change.has(path) { swept.has(path) == messages.removes(change, path) }
   }
 
-  var digests = @keep_all(change)
+  var digests = @stage_all(change)
   spec named = digests
   for at, path in swept {
     invariant every other: DesignPath {
@@ -225,7 +225,7 @@ fn Store.files_below(self, paths: Set<DesignPath>) -> List<DesignPath> {
 }
 
 // Returns the edit with a digest in place of each file's contents.
-fn Store.keep_all(edit self, take change: Edit) -> Map<DesignPath, Digest?> {
+fn Store.stage_all(edit self, take change: Edit) -> Map<DesignPath, Digest?> {
   claim every path: DesignPath {
     result.get(path)
       == (old change).get(path).map(written => written.map(bytes => design.digest_of(bytes)))
@@ -243,13 +243,14 @@ fn Store.keep_all(edit self, take change: Edit) -> Map<DesignPath, Digest?> {
 
     spec count += 1
 
-    digests[path] = if take contents is some(bytes) { @keep(bytes) } else { none }
+    digests[path] = if take contents is some(bytes) { @stage(bytes) } else { none }
   }
 
   digests
 }
 
-fn Store.keep(edit self, take contents: List<u8>) -> Digest {
+// Holds contents in memory until the next save.
+fn Store.stage(edit self, take contents: List<u8>) -> Digest {
   digest = design.digest_of(contents)
   @unsaved[digest] = contents
   digest

@@ -44,7 +44,7 @@ pub fn Schedule.starts_after_last_edit(edit self, events: [(Event, MonotonicTime
 
 // Says that the preview is behind, and that no chain is building a revision that's new enough.
 spec fn lacks_a_chain(preview: Progress) -> Bool {
-  max(preview.shown, preview.run?.revision else 0) < preview.wanted
+  max(preview.shown, preview.chain?.revision else 0) < preview.wanted
 }
 
 // The selected screen gives up at most one turn for each screenful of results. This counts the
@@ -148,8 +148,8 @@ spec fn Schedule.overtakes_left(self) -> Int {
 // count again, which lets in a `round` of fresher ones. A running one may need another turn after.
 spec fn turn_cost(preview: Progress, since: MonotonicTime, round: Int) -> Int {
   is_as_stale = is_by(preview.stale_since, since)
-  run = preview.run else return if is_as_stale { round + 1 } else { 0 }
-  if is_by(run.outdated_at, since) or (is_as_stale and run.is_canceled) { return round + 2 }
+  chain = preview.chain else return if is_as_stale { round + 1 } else { 0 }
+  if is_by(chain.outdated_at, since) or (is_as_stale and chain.is_canceled) { return round + 2 }
   if is_as_stale { 1 } else { 0 }
 }
 
