@@ -1,5 +1,6 @@
 // Draws index.html, which shows every preview with its revision and how far behind it is.
 import markup
+import ./design { Revision }
 import ./gallery { Gallery }
 import ./progress { Progress }
 import ./project { Preview }
@@ -62,11 +63,14 @@ fn card(preview: Preview, state: Progress, shown: Gallery, is_live: Bool) -> Htm
 
 // The address names the revision and doesn't go through the preview's link, so the picture always
 // matches the label beside it.
-fn picture(name: Str, revision: Int, file: Str) -> Html {
+fn picture(name: Str, revision: Revision, file: Str) -> Html {
+  // As a Url the path keeps its slashes, which would be escaped in plain text.
+  folder = Url.inside("./", "./{gallery.result_path(name, revision)}")
+    else panic("a preview's name has nothing that needs escaping")
   if image_extensions.any(extension => file.lower_ascii().ends_with(".{extension}")) {
-    "<img alt='{name}' src='./revisions/{name}.{revision}/{file}'>"
+    "<img alt='{name}' src='{folder}/{file}'>"
   } else {
-    "<iframe title='{name}' sandbox src='./revisions/{name}.{revision}/{file}'></iframe>"
+    "<iframe title='{name}' sandbox src='{folder}/{file}'></iframe>"
   }
 }
 
