@@ -16,6 +16,7 @@ import ./pace { Timings }
 import ./project { DesignPath, Preview }
 import ./stopwatch { Stopwatch, Timing, Watch }
 import ./store { Store }
+import ./variables { Variables }
 import ./work { Work }
 import ./outputs
 import ./stopping
@@ -287,7 +288,7 @@ fn Chains.start_options(self, chain: Chain, reusable: Work?) -> exec.Start {
   step = chain.timings.size
   workspace: Path = "{@path}/work/{chain.workspace()}"
   folder: Path = if reusable is none { "{workspace}/design" } else { "{workspace}/{step}/design" }
-  exec.Start {
+  var start = exec.Start {
     input: if step == 0 { :discard } else { :file("{workspace}/{step - 1}.output", :read) },
     output: :pipe,
     error: :pipe,
@@ -295,36 +296,15 @@ fn Chains.start_options(self, chain: Chain, reusable: Work?) -> exec.Start {
     // A step only counts as ended once all that it started has gone, even a daemon. So nothing
     // from a canceled chain runs on beside the chain that takes its place.
     group: :tree(0s),
-    env: if reusable is some(given) { variables_of(given) } else { @all_variables(chain) },
-    // What a reusable step isn't given, it mustn't inherit from whoever started keepup.
-    settings: [
-      exec.unset("PREVIEW_SCREEN"),
-      exec.unset("PREVIEW_LANGUAGE"),
-      exec.unset("PREVIEW_SIZE"),
-      exec.unset("PREVIEW_REVISION"),
-    ],
   }
-}
 
-fn Chains.all_variables(self, chain: Chain) -> List<exec.Variable> {
-  [
-    exec.Variable { name: "PREVIEW_SCREEN", value: chain.preview.screen },
-    exec.Variable { name: "PREVIEW_LANGUAGE", value: chain.preview.language },
-    exec.Variable { name: "PREVIEW_SIZE", value: chain.preview.size },
-    exec.Variable { name: "PREVIEW_REVISION", value: "{chain.design.revision}" },
-    exec.Variable { name: "PREVIEW_PROJECT", value: @options.project_folder },
-  ]
-}
+  told = match reusable {
+    some(given) => Variables.of_work(given)
+    none => Variables.of_preview(chain.preview, chain.design.revision, @options.project_folder)
+  }
 
-fn variables_of(given: Work) -> List<exec.Variable> {
-  var env: List<exec.Variable> = [
-    exec.Variable { name: "PREVIEW_PROJECT", value: given.project_folder },
-  ]
-
-  if given.screen is some(value) { env.push(exec.Variable { name: "PREVIEW_SCREEN", value }) }
-  if given.language is some(value) { env.push(exec.Variable { name: "PREVIEW_LANGUAGE", value }) }
-  if given.size is some(value) { env.push(exec.Variable { name: "PREVIEW_SIZE", value }) }
-  env
+  told.add_to(edit start)
+  start
 }
 
 // Waits until a step writes, ends or runs out of time. Canceling this loses nothing, and the caller
