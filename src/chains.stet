@@ -1,11 +1,6 @@
 // Runs the chains of commands. Each has a workspace of its own in the store's folder.
-//
-//   work/NAME.REVISION/design/     a copy of the files that it reads, and its working folder
-//   work/NAME.REVISION/N/design/   the same for step N alone, if that step is reusable
-//   work/NAME.REVISION/N.output    what step N printed, which is the next step's input
 import children
 import exec
-import file_details
 import io
 import net
 import system
@@ -18,8 +13,10 @@ import ./stopwatch { Stopwatch, Timing, Watch }
 import ./store { Store }
 import ./variables { Variables }
 import ./work { Work }
+import ./workspaces { Workspace }
 import ./outputs
 import ./stopping
+import ./trees
 
 pub data Options {
   steps: project.Steps,
@@ -32,8 +29,7 @@ pub data Chain {
   preview: Preview,
   // The files that the preview reads, as they were when the chain started.
   design: Frozen<Design>,
-  // This has an entry for each step that has finished, so its size is the running step's position.
-  // A reused step has the time of its real run.
+  // This has an entry for each step that has finished. A reused one has the time of its real run.
   timings: Timings = [],
   // Just the reused steps' entries, by position.
   reused: Map<Size, Timing> = Map(),
@@ -107,20 +103,13 @@ const spare_open_files = 10
 // How long one call of `sweep` goes on for.
 const sweep_time = 20ms
 
-// How long keepup goes on removing workspaces, once it has had a signal.
-const tidying_time = 2s
-
-// The mode that lets a folder's owner list it and change it.
-const owner_rights = 0o700
-
 // `path` has to be the store's folder.
 pub fn Chains.open(path: Path, options: Options, take kept_outputs: Kept) -> Chains {
   // Steps get their input from files, so they need no room to queue it.
   commands = children.Children<Size>.new(0)
   folder = io.Folder.open_to_edit(path)
-  chains = Chains { options, path, folder, commands, kept: kept_outputs }
-  chains.remove_all_workspaces()
-  chains
+  workspaces.remove_all(folder)
+  Chains { options, path, folder, commands, kept: kept_outputs }
 }
 
 // Says how many of these chains the limit on open files has room for. It finds out by opening
@@ -138,11 +127,13 @@ pub fn Chains.room_for(self, wanted: Int) -> Int {
   wanted
 }
 
-fn Chain.workspace(self) -> Text { "{@preview.name()}.{@design.revision}" }
-fn Chain.design_folder(self) -> Text { "work/{@workspace()}/design" }
-fn Chain.step_folder(self) -> Text { "work/{@workspace()}/{@timings.size}" }
-fn Chain.output(self) -> Text { "work/{@workspace()}/{@timings.size}.output" }
-fn Chain.last_output(self) -> Text { "work/{@workspace()}/{@timings.size - 1}.output" }
+fn Chain.workspace(self) -> Workspace { Workspace.of(@preview, @design.revision) }
+
+// The position of the step that the chain has come to.
+pub fn Chain.step(self) -> Size { @timings.size }
+
+fn Chain.output(self) -> Text { @workspace().output(@step()) }
+fn Chain.last_output(self) -> Text { @workspace().output(@step() - 1) }
 
 // Starts a chain on the store's latest revision. If its files can't be copied, it ends at once. Any
 // other ending comes from `advance`, even if every step is reused, so that the caller attends to
@@ -161,7 +152,7 @@ pub fn Chains.start(edit self, at: Size, preview: Preview, source: Store) -> End
       and Store.copy_files.calls.size <= 1
       and ((every step in (old @options).steps { step.reads is not none })
         or any Store.copy_files(_, copied, to) returned _ {
-          identical(copied, chain.design.files) and to == chain.design_folder()
+          identical(copied, chain.design.files) and to == chain.workspace().design_folder()
         })
   }
 
@@ -172,9 +163,9 @@ pub fn Chains.start(edit self, at: Size, preview: Preview, source: Store) -> End
   var chain = Chain { preview, design: given }
   {
     if @options.steps.any(step => step.reads is none) {
-      source.copy_files(chain.design.files, chain.design_folder())
+      source.copy_files(chain.design.files, chain.workspace().design_folder())
     } else {
-      @folder.make_folders("work/{chain.workspace()}", durable: false)
+      @folder.make_folders(chain.workspace().top(), durable: false)
     }
   } catch e {
     return Ended { at, chain, ending: :failed("its files couldn't be copied: {e}\n") }
@@ -192,7 +183,7 @@ pub fn Chains.designs_in_use(self) -> List<Frozen<Design>> {
 
 // Moves a chain on past the steps whose outputs are kept, until it runs one, waits or has ended.
 fn Chains.proceed(edit self, at: Size, take chain: Chain, source: Store) {
-  while @options.steps.get(chain.timings.size) is some(step) {
+  while @options.steps.get(chain.step()) is some(step) {
     reusable = Work.of(step, chain.preview, chain.design.value, @options.project_folder)
     key = @key_of(chain, reusable) else return @start_step(at, chain, reusable, none, source)
     if @kept.reuse(key, chain.output()) is some(time) {
@@ -211,7 +202,7 @@ fn Chains.proceed(edit self, at: Size, take chain: Chain, source: Store) {
 fn Chains.key_of(self, chain: Chain, reusable: Work?) -> Digest? {
   if @kept.limit == 0 { return none }
   given = try reusable
-  if chain.timings.is_empty() { return given.key(design.digest_of([])) }
+  if chain.step() == 0 { return given.key(design.digest_of([])) }
   given.key(outputs.digest(@folder, chain.last_output()) catch io.Error(_) { return none })
 }
 
@@ -232,9 +223,9 @@ fn Chains.wait_for(edit self, runner: Size, at: Size, take chain: Chain) {
 }
 
 fn Chains.count_as_reused(edit self, edit chain: Chain, time: Timing) {
-  step = @options.steps[chain.timings.size].name
+  step = @options.steps[chain.step()].name
   @reuses.push(Reuse { preview: chain.preview.name(), revision: chain.design.revision, step })
-  chain.reused[chain.timings.size] = time
+  chain.reused[chain.step()] = time
   chain.timings.push(time)
 }
 
@@ -255,13 +246,14 @@ fn Chains.start_step(
     if reusable is some(given) {
       Store.copy_files.calls.size == 1
         and any Store.copy_files(_, copied, to) returned _ {
-          identical(copied, given.files) and to == "{(old chain).step_folder()}/design"
+          identical(copied, given.files)
+            and to == (old chain).workspace().step_design_folder((old chain).step())
         }
     }
   }
 
   if reusable is some(given) {
-    source.copy_files(given.files, "{chain.step_folder()}/design") catch e {
+    source.copy_files(given.files, chain.workspace().step_design_folder(chain.step())) catch e {
       return @end(at, chain, :failed("its files couldn't be copied: {e}\n"))
     }
   }
@@ -270,7 +262,7 @@ fn Chains.start_step(
     return @end(at, chain, :failed(@explain(chain, "couldn't start: {e}", [])))
   }
 
-  command = exec.any_program("sh", ["-c", @options.steps[chain.timings.size].run])
+  command = exec.any_program("sh", ["-c", @options.steps[chain.step()].run])
   began = Clock.monotonic()
   started = exec.start(command, @start_options(chain, reusable))
 
@@ -285,14 +277,18 @@ fn Chains.start_step(
 }
 
 fn Chains.start_options(self, chain: Chain, reusable: Work?) -> exec.Start {
-  step = chain.timings.size
-  workspace: Path = "{@path}/work/{chain.workspace()}"
-  folder: Path = if reusable is none { "{workspace}/design" } else { "{workspace}/{step}/design" }
+  workspace = chain.workspace()
+  folder = if reusable is none {
+    workspace.design_folder()
+  } else {
+    workspace.step_design_folder(chain.step())
+  }
+
   var start = exec.Start {
-    input: if step == 0 { :discard } else { :file("{workspace}/{step - 1}.output", :read) },
+    input: if chain.step() == 0 { :discard } else { :file(@full_path(chain.last_output()), :read) },
     output: :pipe,
     error: :pipe,
-    folder: folder.any_links(),
+    folder: @full_path(folder).any_links(),
     // A step only counts as ended once all that it started has gone, even a daemon. So nothing
     // from a canceled chain runs on beside the chain that takes its place.
     group: :tree(0s),
@@ -305,6 +301,10 @@ fn Chains.start_options(self, chain: Chain, reusable: Work?) -> exec.Start {
 
   told.add_to(edit start)
   start
+}
+
+fn Chains.full_path(self, below: Str) -> Path {
+  @path.inside(below) else panic("a workspace's paths are relative")
 }
 
 // Waits until a step writes, ends or runs out of time. Canceling this loses nothing, and the caller
@@ -466,7 +466,9 @@ fn Chains.end_step(edit self, at: Size, status: exec.ExitStatus, source: Store) 
     return
   }
 
-  if @options.steps[chain.timings.size].reads is not none { @remove_or_warn(chain.step_folder()) }
+  if @options.steps[chain.step()].reads is not none {
+    chain.workspace().remove_step_folder(@folder, chain.step())
+  }
 
   // All the copies are made before any next step starts, which could change the original.
   for edit other in waiting { @hand_over(chain.output(), edit other.1, time) }
@@ -523,13 +525,13 @@ fn Chains.problem(self, chain: Chain, status: exec.ExitStatus, run: Run) -> Text
 // Makes sure that a step's output can be read and moved. The step may have removed the file, put
 // something else in its place, or made its folder read-only.
 fn Chains.reclaim_output(self, chain: Chain, capture: Capture) {
-  @make_writable("work/{chain.workspace()}")
+  trees.make_writable(@folder, chain.workspace().top())
   found = @folder.open(chain.output())
   if not found.stat().is_same_file(capture.output.stat()) { fail found.error(:changed) }
 }
 
 fn Chains.explain(self, chain: Chain, problem: Str, errors: [u8]) -> Text {
-  "{@options.steps[chain.timings.size].name} {problem}\n{errors.utf8_lossy()}"
+  "{@options.steps[chain.step()].name} {problem}\n{errors.utf8_lossy()}"
 }
 
 // Begins to stop a chain. `advance` reports it as failed once its processes have gone.
@@ -562,61 +564,12 @@ pub fn Chains.sweep(edit self) {
   while Clock.monotonic() - began < sweep_time and @kept.sweep_one() {}
 }
 
-pub fn Chains.remove_workspace(self, chain: Chain) { @remove_or_warn("work/{chain.workspace()}") }
+pub fn Chains.remove_workspace(self, chain: Chain) { chain.workspace().remove(@folder) }
 
 // Stops every chain, and waits until their processes have gone.
 pub fn Chains.close(edit self) {
   @commands.stop_all()
   @running.clear()
   @runs.clear()
-  @remove_all_workspaces()
-}
-
-// A large design's take too long to keep a signal waiting for, so they're left for the next start.
-fn Chains.remove_all_workspaces(self) {
-  began = Clock.monotonic()
-  for name in @folder.list_names("work") catch _ { [] } {
-    if Clock.monotonic() - began > tidying_time and stopping.is_asked() { return }
-    @force_remove("work/{name}") catch _ {}  // It's tried again below.
-  }
-
-  @remove_or_warn("work")
-}
-
-// A step may leave what can't be removed, such as another user's folder. That harms no preview,
-// because a workspace's name is never used again.
-fn Chains.remove_or_warn(self, path: Str) {
-  @force_remove(path) catch e { Log.line("keepup: couldn't clean up: {e}") }
-}
-
-fn Chains.force_remove(self, top: Str) {
-  @folder.remove_tree(top, durable: false) catch io.Error { reason: :denied, .. } {
-    @make_removable(top)
-    @folder.remove_tree(top, durable: false)
-  }
-}
-
-// Makes every folder in a tree writable. Each is also moved up to the top, so that however deep the
-// tree is, this needs no long paths and few open files.
-fn Chains.make_removable(self, top: Str) {
-  @make_writable(top)
-  var folders: List<Text> = [top]
-  while folders.pop() is some(parent) {
-    for entry in @folder.list(parent) {
-      if entry.stat.kind is not :folder { continue }
-      path = "{parent}/{entry.name}"
-      moved = "{top}/.removing.{entry.stat.inode}"
-      @make_writable(path)
-      @folder.rename(path, moved, durable: false)
-      folders.push(moved)
-    }
-  }
-}
-
-// This follows no link. A file keeps its mode, since it may have another name outside.
-fn Chains.make_writable(self, path: Str) {
-  found = file_details.metadata_in(@folder, path) else return
-  if found.kind is :folder and (found.mode & owner_rights) != owner_rights {
-    file_details.set_metadata(@folder, path, mode: owner_rights)
-  }
+  workspaces.remove_all(@folder)
 }

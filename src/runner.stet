@@ -310,7 +310,7 @@ fn Runner.cancel_wasteful_chains(edit self) {
   now = Clock.monotonic()
   for at, chain in copy @chains.running {
     elapsed = @chains.time_in_step(at)
-    is_nearly_done = @pace.is_nearly_done(at, chain.timings.size, elapsed, chain.reused)
+    is_nearly_done = @pace.is_nearly_done(at, chain.step(), elapsed, chain.reused)
     if @schedule.cancel_if_wasteful(at, is_nearly_done, now) {
       @chains.stop(at)
       @report("canceled {chain.preview.name()} {chain.design.revision}")
