@@ -5,6 +5,7 @@ import io
 import net
 import system
 import tasks
+import ./capture { Capture, OutputFailure }
 import ./design { Design, Digest }
 import ./kept { Kept }
 import ./pace { Timings }
@@ -54,17 +55,6 @@ type Run {
   has_timed_out: Bool = false,
 }
 
-// What a running step has written. It comes through pipes and not straight into files, because many
-// commands exit with 0 even if a full disk cut their output short.
-type Capture {
-  output: io.File,
-  printed: Int = 0,
-  errors: List<u8> = [],
-  failure: OutputFailure? = none,
-}
-
-type OutputFailure = too_long | lost(io.Error)
-
 // A chain is known by its preview's position. Each running one has a run, or waits for another's.
 pub type Chains {
   options: Options,
@@ -84,21 +74,9 @@ pub type Chains {
 // How long a command has to clean up, between SIGTERM and SIGKILL.
 const grace = 500ms
 
-// The most that one step may print.
-const max_output_mib = 256
-
-// An error shows this much from the end of what the step wrote to standard error.
-const max_error_bytes = 16 << 10
-
 // A pipe that had less than this in it wasn't full. It holds 64 KiB, but only half of that if the
 // writes are of an awkward size, and an eighth of either once the user has a great many pipes.
 const min_pipeful = 4 << 10
-
-// A running step keeps its output open, two pipes, and three handles on its processes.
-const open_files_per_chain = 6
-
-// What's open for a moment as a step is started, a revision is saved or a result is shown.
-const spare_open_files = 10
 
 // How long one call of `sweep` goes on for.
 const sweep_time = 20ms
@@ -110,21 +88,6 @@ pub fn Chains.open(path: Path, options: Options, take kept_outputs: Kept) -> Cha
   folder = io.Folder.open_to_edit(path)
   workspaces.remove_all(folder)
   Chains { options, path, folder, commands, kept: kept_outputs }
-}
-
-// Says how many of these chains the limit on open files has room for. It finds out by opening
-// files, since the limit doesn't tell how many this process has inherited.
-pub fn Chains.room_for(self, wanted: Int) -> Int {
-  var held = List<io.Folder>()
-  for room in 0..wanted {
-    while held.size < spare_open_files + (room + 1) * open_files_per_chain {
-      held.push(io.Folder.open_to_read(@path) catch io.Error { reason: :too_many, .. } {
-        return room
-      })
-    }
-  }
-
-  wanted
 }
 
 fn Chain.workspace(self) -> Workspace { Workspace.of(@preview, @design.revision) }
@@ -272,7 +235,7 @@ fn Chains.start_step(
   }
 
   timer = Stopwatch.new(began, Clock.monotonic())
-  @runs[at] = Run { key, capture: Capture { output }, stopwatch: timer }
+  @runs[at] = Run { key, capture: Capture.new(output), stopwatch: timer }
   @running[at] = chain
 }
 
@@ -403,43 +366,6 @@ fn has_no_news(child: exec.ChildId) -> Bool {
 
 pub fn Chains.take_reuses(edit self) -> List<Reuse> { replace(edit @reuses, []) }
 
-// Returns false if the output can't be saved.
-fn Capture.add_output(edit self, bytes: [u8], edit spare: Kept) -> Bool {
-  if @failure is not none { return false }
-  @printed += bytes.size
-  if @printed > max_output_mib << 20 {
-    @discard_output(:too_long)
-  } else {
-    add_leaving_room(@output, bytes, edit spare) catch e { @discard_output(:lost(e)) }
-  }
-
-  @failure is none
-}
-
-fn Capture.discard_output(edit self, take failure: OutputFailure) {
-  @failure = failure
-
-  // Under a quota, the error may need this room. The file goes with its workspace in any case.
-  @output.resize(0) catch _ {}
-}
-
-// An output may take up to half of the room on the disk. So a step that never stops printing fails
-// while edits, errors and other previews can still be saved. Discarded outputs give up their room
-// first, and then kept ones.
-fn add_leaving_room(output: io.File, bytes: [u8], edit spare: Kept) {
-  while Disk.free_space(output.handle) is :ok(free)
-      and output.size() + bytes.size > free - bytes.size {
-    if not spare.sweep_one() and not spare.drop_oldest() { fail output.error(:too_large) }
-  }
-
-  output.add(bytes)
-}
-
-fn Capture.add_errors(edit self, bytes: [u8]) {
-  @errors.extend(bytes)
-  if @errors.size > max_error_bytes { @errors.remove_range(0, @errors.size - max_error_bytes) }
-}
-
 fn Chains.end_step(edit self, at: Size, status: exec.ExitStatus, source: Store) {
   // A run that failed, timed out or was stopped is never kept, and nor is one that lost any output.
   claim before Kept.keep(_, key, _, _) {
@@ -501,15 +427,14 @@ fn Chains.end_stopped(edit self, at: Size, take chain: Chain) {
 }
 
 fn Chains.problem(self, chain: Chain, status: exec.ExitStatus, run: Run) -> Text? {
-  match run.capture.failure {
-    some(:too_long) => return "printed more than {max_output_mib} MiB"
-    some(:lost(cause)) => return "lost its output: {cause}"
-    none => {}
-  }
+  if run.capture.failure is some(failure) { return failure.describe() }
 
   match status {
     :exited(0) => {
-      @reclaim_output(chain, run.capture) catch cause { return "lost its output: {cause}" }
+      @reclaim_output(chain, run.capture) catch cause {
+        return OutputFailure.lost(cause).describe()
+      }
+
       none
     }
     :exited(code) => "failed with exit code {code}"
@@ -524,10 +449,10 @@ fn Chains.problem(self, chain: Chain, status: exec.ExitStatus, run: Run) -> Text
 
 // Makes sure that a step's output can be read and moved. The step may have removed the file, put
 // something else in its place, or made its folder read-only.
-fn Chains.reclaim_output(self, chain: Chain, capture: Capture) {
+fn Chains.reclaim_output(self, chain: Chain, captured: Capture) {
   trees.make_writable(@folder, chain.workspace().top())
   found = @folder.open(chain.output())
-  if not found.stat().is_same_file(capture.output.stat()) { fail found.error(:changed) }
+  if not captured.is_saved_in(found) { fail found.error(:changed) }
 }
 
 fn Chains.explain(self, chain: Chain, problem: Str, errors: [u8]) -> Text {

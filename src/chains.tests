@@ -4,6 +4,7 @@ import sim
 import system { Disks, FakeDisk }
 import ./messages { Edit }
 import ./project { Step }
+import ./open_files
 
 fn shell() -> FakeExec {
   var fake = FakeExec.new()
@@ -94,7 +95,7 @@ test "a long error keeps its end" {
   var chains = chains_of(["noisy"])
   expect chains.start(0, preview, store_with([])) is none
   expect chains.run_to_end().ending
-    == :failed("noisy failed with exit code 1\n{"x".repeat(max_error_bytes - 3)}end")
+    == :failed("noisy failed with exit code 1\n{"x".repeat(capture.max_error_bytes - 3)}end")
 }
 
 test "an output may take half of the room on the disk, and no more" {
@@ -181,7 +182,7 @@ test "a deep read-only tree goes even when only the spare files can be opened" {
     held.push(io.Folder.open_to_read("state") catch io.Error { reason: :too_many, .. } { break })
   }
 
-  held.truncate(held.size - spare_open_files)
+  held.truncate(held.size - open_files.spare)
   chains.close()
   held.clear()
   expect not io.exists("state/work")

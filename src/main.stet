@@ -12,6 +12,7 @@ import ./kept { Kept }
 import ./messages { Edit }
 import ./runner { Runner }
 import ./store { Store }
+import ./open_files
 import ./pace
 import ./project
 import ./schedule
@@ -89,11 +90,11 @@ fn read_import(arguments: Arguments, saved: Store) -> Edit {
 }
 
 // Lowers --jobs if its chains would need more open files than this process may have.
-fn fit_jobs(jobs: schedule.Count, previews: Size, commands: Chains) -> schedule.Count {
+fn fit_jobs(jobs: schedule.Count, previews: Size, state: Path) -> schedule.Count {
   claim if succeeds { result <= jobs }
 
   wanted = min(jobs, previews)
-  room = commands.room_for(wanted)
+  room = open_files.room_for(wanted, state)
   if room == wanted { return jobs }
   if room == 0 {
     fail error.other("the limit on open files is too low, even for --jobs 1")
@@ -119,9 +120,11 @@ fn run(arguments: Arguments) -> u8 {
   project_folder = folder_of(arguments.project.path())
   chain_options = chains.Options { steps: plan.steps, project_folder, timeout: arguments.timeout }
   kept_outputs = Kept.open(folder.subfolder(state_folder), arguments.keep_mib, arguments.warm)
-  commands = Chains.open("{top}/{state_folder}", chain_options, kept_outputs)
+  state: Path = "{top}/{state_folder}"
+  commands = Chains.open(state, chain_options, kept_outputs)
 
-  jobs = fit_jobs(arguments.jobs, names.size, commands)
+  // This comes last, so that it counts all that stays open.
+  jobs = fit_jobs(arguments.jobs, names.size, state)
   limits = schedule.Limits { jobs, max_stale: arguments.max_stale }
   options = runner.Options { limits, nearly_done: arguments.nearly_done }
   var work = Runner.new(plan, saved, shown, commands, options)
