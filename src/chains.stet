@@ -10,7 +10,7 @@ import ./design { Design, Digest }
 import ./kept { Kept }
 import ./pace { Timings }
 import ./project { DesignPath, Preview }
-import ./stopwatch { Stopwatch, Timing, Watch }
+import ./stopwatch { Stopwatch, Timing, Wait }
 import ./store { Store }
 import ./variables { Variables }
 import ./work { Work }
@@ -65,7 +65,7 @@ pub type Chains {
   commands: children.Children<Size>,
   kept: Kept,
   // The last wait, until `advance` has counted it.
-  watch: Watch? = none,
+  last_wait: Wait? = none,
   // What has happened, and hasn't been handed to the caller yet.
   endings: Deque<Ended> = Deque(),
   reuses: List<Reuse> = [],
@@ -73,10 +73,6 @@ pub type Chains {
 
 // How long a command has to clean up, between SIGTERM and SIGKILL.
 const grace = 500ms
-
-// A pipe that had less than this in it wasn't full. It holds 64 KiB, but only half of that if the
-// writes are of an awkward size, and an eighth of either once the user has a great many pipes.
-const min_pipeful = 4 << 10
 
 // How long one call of `sweep` goes on for.
 const sweep_time = 20ms
@@ -234,7 +230,7 @@ fn Chains.start_step(
     panic("a preview has only one command running")
   }
 
-  timer = Stopwatch.new(began, Clock.monotonic())
+  timer = Stopwatch.new(@options.timeout, began, Clock.monotonic())
   @runs[at] = Run { key, capture: Capture.new(output), stopwatch: timer }
   @running[at] = chain
 }
@@ -275,21 +271,20 @@ fn Chains.full_path(self, below: Str) -> Path {
 pub fn Chains.wait(edit self, pause: Duration = forever) {
   var limit = forever
   for _, run in @runs {
-    if not run.is_stopping() { limit = min(limit, @options.timeout - run.stopwatch.own) }
+    if not run.is_stopping() { limit = min(limit, run.stopwatch.time_left()) }
   }
 
   began = Clock.monotonic()
   tasks.limit_waits(limit, () => @commands.wait())
-  @watch = Watch { began, ended: Clock.monotonic(), pause: min(pause, limit) }
+  @last_wait = Wait.new(began, Clock.monotonic(), planned: min(pause, limit))
 }
 
 fn Run.is_stopping(self) -> Bool {
   @is_canceled or @has_timed_out or @capture.failure is not none
 }
 
-// Says that a step would have timed out by now, if keepup hadn't held it up.
 pub fn Chains.may_have_hung_step(self) -> Bool {
-  @runs.any((_, run) => not run.is_stopping() and run.stopwatch.timing().most > @options.timeout)
+  @runs.any((_, run) => not run.is_stopping() and run.stopwatch.may_be_hung())
 }
 
 // How long the run that a chain has, or waits for, had had to itself by the last wait.
@@ -314,16 +309,15 @@ pub fn Chains.advance(edit self, source: Store) -> Ended? {
     after children.Children.next returned _ { stopping.is_asked returned false }
   }
 
-  var exits = Map<Size, exec.ExitStatus>(), received = Map<Size, Int>(), printers = Set<Size>()
+  var exits = Map<Size, exec.ExitStatus>()
   while @commands.next() is some(event) {
     match event {
       :output(at, bytes) => {
-        received.get_or_insert(at, 0) += bytes.size
-        if bytes.size >= min_pipeful { printers.add(at) }
+        if edit @last_wait is some(wait) { wait.note_output(at, bytes.size) }
         if not @runs[at].capture.add_output(bytes, edit @kept) { @commands.stop(at) }
       }
       :error(at, bytes) => {
-        received.get_or_insert(at, 0) += bytes.size
+        if edit @last_wait is some(wait) { wait.note_errors(at, bytes.size) }
         @runs[at].capture.add_errors(bytes)
       }
       :writable(_) => panic("nothing is sent to a step")
@@ -331,7 +325,7 @@ pub fn Chains.advance(edit self, source: Store) -> Ended? {
     }
   }
 
-  if @watch.take() is some(watch) { @count_time(watch, received, printers) }
+  if @last_wait.take() is some(wait) { @count_time(wait) }
   for at, status in exits {
     if not stopping.is_asked() { @end_step(at, status, source) }
   }
@@ -339,27 +333,22 @@ pub fn Chains.advance(edit self, source: Store) -> Ended? {
   @endings.pop_front()
 }
 
-// Stops each step that has used up its time. `received` has how many bytes the wait got from each.
-// The `printers` may have filled their outputs' pipes, and share the wait's time. Those that flood
-// standard error don't, since only the time limit ever stops them.
-fn Chains.count_time(edit self, watch: Watch, received: Map<Size, Int>, printers: Set<Size>) {
+// Stops each step that has used up its time.
+fn Chains.count_time(edit self, wait: Wait) {
   for at, edit run in @runs {
-    is_free = (received.get(at) else 0) < min_pipeful
-      and @commands.child(at) is some(child)
-      and (run.stopwatch.was_attended(watch) or has_no_news(child))
-    run.stopwatch.count(watch, is_free, if printers.has(at) { printers.size } else { 1 })
-    if run.stopwatch.own >= @options.timeout and not run.is_stopping() {
+    child = @commands.child(at)
+    run.stopwatch.count(wait, at, child is not none, () => child is some(id) and has_news(id))
+    if run.stopwatch.is_up() and not run.is_stopping() {
       run.has_timed_out = true
       @commands.stop(at)
     }
   }
 }
 
-// One wait doesn't hear from every step that has written or ended, if many have.
-fn has_no_news(child: exec.ChildId) -> Bool {
+fn has_news(child: exec.ChildId) -> Bool {
   streams: [exec.Stream] = [:output, :error]
-  not Exec.has_ended(child)
-    and not streams.any(
+  Exec.has_ended(child)
+    or streams.any(
       stream => Exec.stream(child, stream) is some(pipe) and Net.peek(pipe) is :has_input
     )
 }

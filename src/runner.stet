@@ -161,7 +161,8 @@ fn Runner.play_round(edit self, take arrival: Arrival) {
 
 // Takes in what the editor and the steps have written, and returns the chains that have ended.
 // A pipe holds little, so its writer may have been held up for all of the last round. To let it
-// catch up, this reads for as long again, unless the pipes go quiet for a tenth of that time.
+// catch up, this reads for as long again. It stops sooner if the pipes go quiet for a tenth of that
+// time and no step may be hung, since such a step may only use up its time while keepup waits.
 fn Runner.read_pipes(edit self, take first: Arrival) -> List<Ended> {
   reading_time = min(@busy_time, max_reading_time)
   deadline = Clock.monotonic() + reading_time
@@ -173,10 +174,8 @@ fn Runner.read_pipes(edit self, take first: Arrival) -> List<Ended> {
     }
 
     @handle_input(arrival.input)
-    if Clock.monotonic() >= deadline { return endings }
-
-    // A step that hangs and keeps filling its pipe only uses up its time while keepup is here.
-    if arrival.is_quiet and not @chains.may_have_hung_step() { return endings }
+    may_stop_sooner = arrival.is_quiet and not @chains.may_have_hung_step()
+    if may_stop_sooner or Clock.monotonic() >= deadline { return endings }
     arrival = @wait(reading_time / 10)
   }
 }
