@@ -5,5 +5,6 @@ limits src/main.stet
   may read $1, $--import
   may edit $2
   may run sh -c *
-  only src/chains may use programs
-  only src/chains may use exec.any_program
+  only src/runs may use programs
+  only src/runs may use exec.any_program
+  only src/chains may use src/runs.Runs.start

@@ -1,16 +1,15 @@
-// Runs the chains of commands. Each has a workspace of its own in the store's folder.
+// Moves each chain from step to step: it reuses a kept output, waits for another chain's run of the
+// same work, or starts a run of its own.
 import children
 import exec
 import io
-import net
-import system
-import tasks
 import ./capture { Capture, OutputFailure }
 import ./design { Design, Digest }
 import ./kept { Kept }
 import ./pace { Timings }
 import ./project { DesignPath, Preview }
-import ./stopwatch { Stopwatch, Timing, Wait }
+import ./runs { Command, Run, Runs }
+import ./stopwatch { Timing }
 import ./store { Store }
 import ./variables { Variables }
 import ./work { Work }
@@ -43,47 +42,27 @@ pub data Ended { at: Size, chain: Chain, ending: Ending }
 // A chain took this step's output without running it.
 pub data Reuse { preview: Text, revision: design.Revision, step: Text }
 
-// A step whose processes are alive. It has a key if its output may be kept, and more chains may
-// wait for it.
-type Run {
-  key: Digest?,
-  capture: Capture,
-  stopwatch: Stopwatch,
-  // The other chains that need the same work, in the order that they came to it.
-  waiters: List<Size> = [],
-  is_canceled: Bool = false,
-  has_timed_out: Bool = false,
-}
-
 // A chain is known by its preview's position. Each running one has a run, or waits for another's.
 pub type Chains {
   options: Options,
   path: Path,
   pub readonly folder: io.Folder,
   pub readonly running: Map<Size, Chain> = Map(),
-  runs: Map<Size, Run> = Map(),
-  commands: children.Children<Size>,
+  pub readonly runs: Runs,
   kept: Kept,
-  // The last wait, until `advance` has counted it.
-  last_wait: Wait? = none,
   // What has happened, and hasn't been handed to the caller yet.
   endings: Deque<Ended> = Deque(),
   reuses: List<Reuse> = [],
 }
-
-// How long a command has to clean up, between SIGTERM and SIGKILL.
-const grace = 500ms
 
 // How long one call of `sweep` goes on for.
 const sweep_time = 20ms
 
 // `path` has to be the store's folder.
 pub fn Chains.open(path: Path, options: Options, take kept_outputs: Kept) -> Chains {
-  // Steps get their input from files, so they need no room to queue it.
-  commands = children.Children<Size>.new(0)
   folder = io.Folder.open_to_edit(path)
   workspaces.remove_all(folder)
-  Chains { options, path, folder, commands, kept: kept_outputs }
+  Chains { options, path, folder, runs: Runs.new(options.timeout), kept: kept_outputs }
 }
 
 fn Chain.workspace(self) -> Workspace { Workspace.of(@preview, @design.revision) }
@@ -91,6 +70,7 @@ fn Chain.workspace(self) -> Workspace { Workspace.of(@preview, @design.revision)
 // The position of the step that the chain has come to.
 pub fn Chain.step(self) -> Size { @timings.size }
 
+fn Chain.step_design_folder(self) -> Text { @workspace().step_design_folder(@step()) }
 fn Chain.output(self) -> Text { @workspace().output(@step()) }
 fn Chain.last_output(self) -> Text { @workspace().output(@step() - 1) }
 
@@ -147,8 +127,8 @@ fn Chains.proceed(edit self, at: Size, take chain: Chain, source: Store) {
     key = @key_of(chain, reusable) else return @start_step(at, chain, reusable, none, source)
     if @kept.reuse(key, chain.output()) is some(time) {
       @count_as_reused(edit chain, time)
-    } else if @runner_of(key) is some(runner) {
-      return @wait_for(runner, at, chain)
+    } else if @runs.find(key) is some(owner) {
+      return @wait_for(owner, at, chain)
     } else {
       return @start_step(at, chain, reusable, key, source)
     }
@@ -165,20 +145,9 @@ fn Chains.key_of(self, chain: Chain, reusable: Work?) -> Digest? {
   given.key(outputs.digest(@folder, chain.last_output()) catch io.Error(_) { return none })
 }
 
-// A run that's being stopped counts too, so that its work doesn't start again beside it.
-fn Chains.runner_of(self, key: Digest) -> Size? {
-  claim if result is some(at) { @runs.get(at) is some(run) and run.key == key }
-
-  for at, run in @runs {
-    if run.key == key { return at }
-  }
-
-  none
-}
-
-fn Chains.wait_for(edit self, runner: Size, at: Size, take chain: Chain) {
+fn Chains.wait_for(edit self, owner: Size, at: Size, take chain: Chain) {
   @running[at] = chain
-  @runs[runner].waiters.push(at)
+  @runs.add_waiter(owner, at)
 }
 
 fn Chains.count_as_reused(edit self, edit chain: Chain, time: Timing) {
@@ -205,14 +174,13 @@ fn Chains.start_step(
     if reusable is some(given) {
       Store.copy_files.calls.size == 1
         and any Store.copy_files(_, copied, to) returned _ {
-          identical(copied, given.files)
-            and to == (old chain).workspace().step_design_folder((old chain).step())
+          identical(copied, given.files) and to == (old chain).step_design_folder()
         }
     }
   }
 
   if reusable is some(given) {
-    source.copy_files(given.files, chain.workspace().step_design_folder(chain.step())) catch e {
+    source.copy_files(given.files, chain.step_design_folder()) catch e {
       return @end(at, chain, :failed("its files couldn't be copied: {e}\n"))
     }
   }
@@ -221,81 +189,33 @@ fn Chains.start_step(
     return @end(at, chain, :failed(@explain(chain, "couldn't start: {e}", [])))
   }
 
-  command = exec.any_program("sh", ["-c", @options.steps[chain.step()].run])
-  began = Clock.monotonic()
-  started = exec.start(command, @start_options(chain, reusable))
-
-  // Its time limit is left to `count_time`, since the clock also runs while keepup holds it up.
-  if not @commands.add(at, started, forever, exec.StopOptions { grace }) {
-    panic("a preview has only one command running")
-  }
-
-  timer = Stopwatch.new(@options.timeout, began, Clock.monotonic())
-  @runs[at] = Run { key, capture: Capture.new(output), stopwatch: timer }
+  @runs.start(at, @command_for(chain, reusable), key, output)
   @running[at] = chain
 }
 
-fn Chains.start_options(self, chain: Chain, reusable: Work?) -> exec.Start {
-  workspace = chain.workspace()
-  folder = if reusable is none {
-    workspace.design_folder()
-  } else {
-    workspace.step_design_folder(chain.step())
+fn Chains.command_for(self, chain: Chain, reusable: Work?) -> Command {
+  (folder, told) = match reusable {
+    some(given) => (chain.step_design_folder(), Variables.of_work(given))
+    none => (
+      chain.workspace().design_folder(),
+      Variables.of_preview(chain.preview, chain.design.revision, @options.project_folder),
+    )
   }
 
-  var start = exec.Start {
-    input: if chain.step() == 0 { :discard } else { :file(@full_path(chain.last_output()), :read) },
-    output: :pipe,
-    error: :pipe,
-    folder: @full_path(folder).any_links(),
-    // A step only counts as ended once all that it started has gone, even a daemon. So nothing
-    // from a canceled chain runs on beside the chain that takes its place.
-    group: :tree(0s),
+  Command {
+    line: @options.steps[chain.step()].run,
+    folder: @full_path(folder),
+    input: if chain.step() == 0 { none } else { @full_path(chain.last_output()) },
+    variables: told,
   }
-
-  told = match reusable {
-    some(given) => Variables.of_work(given)
-    none => Variables.of_preview(chain.preview, chain.design.revision, @options.project_folder)
-  }
-
-  told.add_to(edit start)
-  start
 }
 
 fn Chains.full_path(self, below: Str) -> Path {
   @path.inside(below) else panic("a workspace's paths are relative")
 }
 
-// Waits until a step writes, ends or runs out of time. Canceling this loses nothing, and the caller
-// does that after `pause` at the latest. `advance` has to be called before the next wait.
-pub fn Chains.wait(edit self, pause: Duration = forever) {
-  var limit = forever
-  for _, run in @runs {
-    if not run.is_stopping() { limit = min(limit, run.stopwatch.time_left()) }
-  }
-
-  began = Clock.monotonic()
-  tasks.limit_waits(limit, () => @commands.wait())
-  @last_wait = Wait.new(began, Clock.monotonic(), planned: min(pause, limit))
-}
-
-fn Run.is_stopping(self) -> Bool {
-  @is_canceled or @has_timed_out or @capture.failure is not none
-}
-
-pub fn Chains.may_have_hung_step(self) -> Bool {
-  @runs.any((_, run) => not run.is_stopping() and run.stopwatch.may_be_hung())
-}
-
-// How long the run that a chain has, or waits for, had had to itself by the last wait.
-pub fn Chains.time_in_step(self, at: Size) -> Duration {
-  if @runs.get(at) is some(run) { return run.stopwatch.own }
-  for _, run in @runs {
-    if run.waiters.has(at) { return run.stopwatch.own }
-  }
-
-  panic("a running chain has a run, or waits for one")
-}
+// Waits for the steps, as `Runs.wait` does. `advance` has to be called before the next wait.
+pub fn Chains.wait(edit self, pause: Duration = forever) { @runs.wait(pause) }
 
 // Says that `advance` has an ending to return, which `wait` wouldn't wake up for.
 pub fn Chains.has_endings(self) -> Bool { not @endings.is_empty() }
@@ -309,48 +229,11 @@ pub fn Chains.advance(edit self, source: Store) -> Ended? {
     after children.Children.next returned _ { stopping.is_asked returned false }
   }
 
-  var exits = Map<Size, exec.ExitStatus>()
-  while @commands.next() is some(event) {
-    match event {
-      :output(at, bytes) => {
-        if edit @last_wait is some(wait) { wait.note_output(at, bytes.size) }
-        if not @runs[at].capture.add_output(bytes, edit @kept) { @commands.stop(at) }
-      }
-      :error(at, bytes) => {
-        if edit @last_wait is some(wait) { wait.note_errors(at, bytes.size) }
-        @runs[at].capture.add_errors(bytes)
-      }
-      :writable(_) => panic("nothing is sent to a step")
-      :exited(at, result) => exits[at] = result.status
-    }
-  }
-
-  if @last_wait.take() is some(wait) { @count_time(wait) }
-  for at, status in exits {
+  for at, status in @runs.collect(edit @kept) {
     if not stopping.is_asked() { @end_step(at, status, source) }
   }
 
   @endings.pop_front()
-}
-
-// Stops each step that has used up its time.
-fn Chains.count_time(edit self, wait: Wait) {
-  for at, edit run in @runs {
-    child = @commands.child(at)
-    run.stopwatch.count(wait, at, child is not none, () => child is some(id) and has_news(id))
-    if run.stopwatch.is_up() and not run.is_stopping() {
-      run.has_timed_out = true
-      @commands.stop(at)
-    }
-  }
-}
-
-fn has_news(child: exec.ChildId) -> Bool {
-  streams: [exec.Stream] = [:output, :error]
-  Exec.has_ended(child)
-    or streams.any(
-      stream => Exec.stream(child, stream) is some(pipe) and Net.peek(pipe) is :has_input
-    )
 }
 
 pub fn Chains.take_reuses(edit self) -> List<Reuse> { replace(edit @reuses, []) }
@@ -359,12 +242,12 @@ fn Chains.end_step(edit self, at: Size, status: exec.ExitStatus, source: Store) 
   // A run that failed, timed out or was stopped is never kept, and nor is one that lost any output.
   claim before Kept.keep(_, key, _, _) {
     status is :exited(0)
-      and (old @runs).get(at) is some(run)
+      and (old @runs).by_chain.get(at) is some(run)
       and run.capture.failure is none
       and run.key == key
   }
 
-  run = @runs.swap_remove(at) else panic("each command has a run")
+  run = @runs.remove(at)
   var chain = @take_chain(at), waiting = List<(Size, Chain)>()
   for waiter in run.waiters { waiting.push((waiter, @take_chain(waiter))) }
 
@@ -416,24 +299,9 @@ fn Chains.end_stopped(edit self, at: Size, take chain: Chain) {
 }
 
 fn Chains.problem(self, chain: Chain, status: exec.ExitStatus, run: Run) -> Text? {
-  if run.capture.failure is some(failure) { return failure.describe() }
-
-  match status {
-    :exited(0) => {
-      @reclaim_output(chain, run.capture) catch cause {
-        return OutputFailure.lost(cause).describe()
-      }
-
-      none
-    }
-    :exited(code) => "failed with exit code {code}"
-    :killed(signal) => "was killed by signal {signal}"
-    :needs_terminal => "tried to use the terminal"
-    :canceled if run.has_timed_out => "took longer than {@options.timeout}"
-    :canceled | :timed_out | :too_large => "was stopped"
-    :not_runnable => "couldn't start, since sh can't be run"
-    :failed(cause) => "couldn't start: {cause}"
-  }
+  if run.problem(status) is some(problem) { return problem }
+  @reclaim_output(chain, run.capture) catch cause { return OutputFailure.lost(cause).describe() }
+  none
 }
 
 // Makes sure that a step's output can be read and moved. The step may have removed the file, put
@@ -450,23 +318,19 @@ fn Chains.explain(self, chain: Chain, problem: Str, errors: [u8]) -> Text {
 
 // Begins to stop a chain. `advance` reports it as failed once its processes have gone.
 pub fn Chains.stop(edit self, at: Size) {
-  if edit @runs.get(at) is some(run) {
-    run.is_canceled = true
-    @commands.stop(at)
-  } else {
-    for _, edit run in @runs { run.waiters.retain(waiter => waiter != at) }
-    chain = @take_chain(at)
-    @end_stopped(at, chain)
-  }
+  if @runs.by_chain.has(at) { return @runs.cancel(at) }
+  @runs.remove_waiter(at)
+  chain = @take_chain(at)
+  @end_stopped(at, chain)
 }
 
 // Forgets what the tools have made so far, since they may have changed. A step that's running may
 // have an old one, so its output only goes to the chains that are already waiting for it.
 pub fn Chains.refresh(edit self) {
-  claim every _, run in @runs { run.key is none }
+  claim every _, run in @runs.by_chain { run.key is none }
   claim if succeeds { Kept.discard_all returned _ }
 
-  for _, edit run in @runs { run.key = none }
+  @runs.forget_keys()
   @kept.discard_all()
 }
 
@@ -482,8 +346,7 @@ pub fn Chains.remove_workspace(self, chain: Chain) { chain.workspace().remove(@f
 
 // Stops every chain, and waits until their processes have gone.
 pub fn Chains.close(edit self) {
-  @commands.stop_all()
+  @runs.close()
   @running.clear()
-  @runs.clear()
   workspaces.remove_all(@folder)
 }

@@ -80,7 +80,7 @@ test "a stopped chain is killed if it ignores SIGTERM, and runs no more steps" {
   expect chains.run_to_end().ending == :failed("stuck was stopped\n") and Exec.calls.size == 1
 
   // A wait is rounded up to a millisecond.
-  expect grace <= Clock.monotonic() - began <= grace + 1ms
+  expect runs.grace <= Clock.monotonic() - began <= runs.grace + 1ms
 }
 
 test "a saved design in which a file is also a folder fails the chain" {

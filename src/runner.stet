@@ -174,7 +174,7 @@ fn Runner.read_pipes(edit self, take first: Arrival) -> List<Ended> {
     }
 
     @handle_input(arrival.input)
-    may_stop_sooner = arrival.is_quiet and not @chains.may_have_hung_step()
+    may_stop_sooner = arrival.is_quiet and not @chains.runs.may_have_hung_step()
     if may_stop_sooner or Clock.monotonic() >= deadline { return endings }
     arrival = @wait(reading_time / 10)
   }
@@ -308,7 +308,7 @@ fn Runner.cancel_wasteful_chains(edit self) {
 
   now = Clock.monotonic()
   for at, chain in copy @chains.running {
-    elapsed = @chains.time_in_step(at)
+    elapsed = @chains.runs.time_in_step(at)
     is_nearly_done = @pace.is_nearly_done(at, chain.step(), elapsed, chain.reused)
     if @schedule.cancel_if_wasteful(at, is_nearly_done, now) {
       @chains.stop(at)

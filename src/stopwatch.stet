@@ -60,7 +60,7 @@ fn Wait.share_of(self, at: Size) -> Duration {
 pub type Stopwatch {
   // The step has surely had this long to itself.
   pub readonly own: Duration = 0s,
-  limit: Duration,
+  pub readonly limit: Duration,
   began: MonotonicTime,
   counted_until: MonotonicTime,
 }
