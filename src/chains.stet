@@ -238,6 +238,9 @@ pub fn Chains.advance(edit self, source: Store) -> Ended? {
 
 pub fn Chains.take_reuses(edit self) -> List<Reuse> { replace(edit @reuses, []) }
 
+// The chains that waited for a run, in the order that they came to it.
+type Waiting = Map<Size, Chain>
+
 fn Chains.end_step(edit self, at: Size, status: exec.ExitStatus, source: Store) {
   // A run that failed, timed out or was stopped is never kept, and nor is one that lost any output.
   claim before Kept.keep(_, key, _, _) {
@@ -248,39 +251,49 @@ fn Chains.end_step(edit self, at: Size, status: exec.ExitStatus, source: Store) 
   }
 
   run = @runs.remove(at)
-  var chain = @take_chain(at), waiting = List<(Size, Chain)>()
-  for waiter in run.waiters { waiting.push((waiter, @take_chain(waiter))) }
+  chain = @take_chain(at)
+  var waiting: Waiting = Map()
+  for waiter in run.waiters { waiting[waiter] = @take_chain(waiter) }
 
-  time = run.stopwatch.timing()
   if @problem(chain, status, run) is some(problem) {
     ending = Ending.failed(@explain(chain, problem, run.capture.errors))
     @end(at, chain, ending)
 
     // A cancel says nothing about the work, so the first to have waited starts it again.
-    for (waiter, other) in take waiting {
-      if run.is_canceled { @proceed(waiter, other, source) } else { @end(waiter, other, ending) }
-    }
-
-    return
+    if run.is_canceled { @resume_all(waiting, source) } else { @end_all(waiting, ending) }
+  } else {
+    @share_output(chain, run, edit waiting)
+    @move_past_step(at, chain, run, source)
+    @resume_all(waiting, source)
   }
+}
 
+// Gives a successful run's output to the chains that waited for it, and keeps it for later ones.
+// That comes before any next step starts, which could change the original.
+fn Chains.share_output(edit self, chain: Chain, run: Run, edit waiting: Waiting) {
+  // The step's own files go first, which frees their room for the copies.
   if @options.steps[chain.step()].reads is not none {
     chain.workspace().remove_step_folder(@folder, chain.step())
   }
 
-  // All the copies are made before any next step starts, which could change the original.
-  for edit other in waiting { @hand_over(chain.output(), edit other.1, time) }
+  time = run.stopwatch.timing()
+  for _, edit other in waiting { @hand_over(chain.output(), edit other, time) }
   if run.key is some(key) { @kept.keep(key, chain.output(), time) }
+}
 
+fn Chains.move_past_step(edit self, at: Size, take chain: Chain, run: Run, source: Store) {
   // A step may have just exited by itself when its chain is canceled.
-  if run.is_canceled {
-    @end_stopped(at, chain)
-  } else {
-    chain.timings.push(time)
-    @proceed(at, chain, source)
-  }
+  if run.is_canceled { return @end_stopped(at, chain) }
+  chain.timings.push(run.stopwatch.timing())
+  @proceed(at, chain, source)
+}
 
-  for (waiter, other) in take waiting { @proceed(waiter, other, source) }
+fn Chains.resume_all(edit self, take waiting: Waiting, source: Store) {
+  for at, chain in take waiting { @proceed(at, chain, source) }
+}
+
+fn Chains.end_all(edit self, take waiting: Waiting, ending: Ending) {
+  for at, chain in take waiting { @end(at, chain, ending) }
 }
 
 fn Chains.take_chain(edit self, at: Size) -> Chain {
