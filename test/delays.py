@@ -17,27 +17,30 @@ def test_suspending_times_no_step_out():
     assert project.shown() == ["\0" * 300_000] * 4
 
 
-def suspend_during(step):
-    """Returns the project and keepup, just as that resumes."""
+def start_step(step):
+    """Returns the project and keepup, 0.1 s after the chain has started."""
     project = Project([step])
     keepup = project.start("--timeout", "1s")
     keepup.read_until("started")
     time.sleep(0.1)
-    keepup.suspend(3)
     return project, keepup
 
 
 def test_a_slow_step_that_ends_during_a_suspension_is_built():
-    project, keepup = suspend_during("sleep 2; echo ok")
+    project, keepup = start_step("sleep 2; echo ok")
+    keepup.suspend(3)
     assert keepup.finish() == 0 and project.shown() == ["ok\n"], project.shown()
 
 
 def test_a_hung_step_has_the_rest_of_its_time_after_a_suspension():
     """That's about 0.8 s. A busy machine blurs it, so src/delays.tests has the exact time."""
-    project, keepup = suspend_during("sleep 300")
+    project, keepup = start_step("sleep 300")
+    # keepup's first wait ends just now, and it would take a suspension between waits for busy time.
+    keepup.suspend_in_wait(3)
     resumed = time.monotonic()
     keepup.read_until("failed")
-    assert 0.4 < time.monotonic() - resumed < 2.5
+    rest = time.monotonic() - resumed
+    assert 0.4 < rest < 2.5, rest
     assert keepup.finish() == 1 and project.shown() == ["step0 took longer than 1s\n"]
 
 

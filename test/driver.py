@@ -114,6 +114,22 @@ class Keepup(subprocess.Popen):
         time.sleep(seconds)
         self.send_signal(signal.SIGCONT)
 
+    def suspend_in_wait(self, seconds):
+        """Suspends an idle keepup while it's waiting, and never in the moment between two waits."""
+        wait_until(self.stop_if_waiting)
+        time.sleep(seconds)
+        self.send_signal(signal.SIGCONT)
+
+    def stop_if_waiting(self):
+        """It was waiting if it stops in the same system call that it was asleep in just before."""
+        asleep_in = read(f"/proc/{self.pid}/syscall")
+        self.send_signal(signal.SIGSTOP)
+        os.waitid(os.P_PID, self.pid, os.WSTOPPED)
+        if asleep_in != "running\n" and read(f"/proc/{self.pid}/syscall") == asleep_in:
+            return True
+        self.send_signal(signal.SIGCONT)
+        return False
+
     def finish(self, timeout=None):
         """Ends the input, and returns the exit code. Nothing may be on standard error."""
         _, errors = self.communicate(timeout=timeout)
