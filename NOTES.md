@@ -1,7 +1,9 @@
 # Notes
 
 ## Open questions
-None.
+- Should a hung step always get the rest of its `--timeout` after keepup is suspended? It doesn't if
+  the suspension begins in the moment between two of keepup's waits, which comes every 0.1 s. The
+  step may then time out as soon as keepup resumes.
 
 ## Rules that must always hold
 1. My preview is never replaced by an older revision, even after a crash or a restart, or in a
@@ -65,8 +67,9 @@ None.
 ### Steps
 - Time for which keepup was busy counts toward a step's `--timeout`, unless the step ended meanwhile
   or may have filled a pipe, as 4 KiB can. A suspension counts as 0.1 s at most, if keepup was
-  waiting at the time. Steps that print a lot at once share the time that it takes to read them.
-  A step that has ended by the time that keepup looks doesn't time out, however long it took.
+  waiting at the time, and otherwise as busy time. Steps that print a lot at once share the time
+  that it takes to read them. A step that has ended by the time that keepup looks doesn't time out,
+  however long it took.
 - A step that's canceled or too slow gets SIGTERM, and SIGKILL half a second later. Whatever a step
   leaves running is killed when it exits.
 - A step's messages on standard error don't count toward its 256 MiB, since they take no disk.
